@@ -68,6 +68,13 @@ pub fn sides(corners: [Point]) -> List<(Point, Point)> {
   List.filled_by(corners.size, at => (corners[at], corners[(at + 1) % corners.size]))
 }
 
+// Returns the average of a polygon's corners, which is inside it if it's convex.
+pub fn middle(corners: [Point]) -> Point {
+  var total = point(0, 0)
+  for corner in corners { total += corner }
+  total * (1.0 / F64(corners.size))
+}
+
 pub fn area(corners: [Point]) -> F64 {
   var twice = 0.0
   for (from, to) in sides(corners) { twice += (from - corners[0]).cross(to - corners[0]) }

@@ -27,7 +27,9 @@ fn place_in(stack: Stack, tenths: (Tenth, Tenth)) -> Point {
 }
 
 // Returns a spot inside the cloth of `folded`.
-pub fn spot_at(at: (u8, u8)) -> Point { point(0.313 + F64(at.0) * 0.467, 0.171 + F64(at.1) * 0.311) }
+pub fn spot_at(at: (u8, u8)) -> Point {
+  point(0.313 + F64(at.0) * 0.467, 0.171 + F64(at.1) * 0.311)
+}
 
 // Returns the fold that moves whatever is left of `x`.
 pub fn left_of(x: F64, way: Way) -> Fold {

@@ -1,0 +1,90 @@
+// Reads a recipe. It folds the cloth as it goes, since each line is measured on the bundle that the
+// lines above it have made.
+import ./creases { Side }
+import ./geometry { Bounds, Line }
+import ./measures { BadWord }
+import ./stack { Fold, Missed, Stack, Way }
+
+// One line's folds, and the bundle that they start from.
+pub data Step { words: Text, before: Stack, folds: List<Fold> }
+
+pub data Recipe { steps: List<Step>, stack: Stack }
+
+// `line` is none if the mistake is something that the recipe leaves out.
+pub data Mistake { line: Int?, message: Text }
+
+table Problem  | message: Str {
+  no_cloth     | "a recipe begins with: cloth WIDTH HEIGHT"
+  second_cloth | "a recipe has only one cloth"
+  unknown      | "a line begins with cloth or fold"
+  bad_fold     | "after fold over or fold under, write SIDE, or X,Y onto X,Y, or X,Y across X,Y X,Y"
+  same_places  | "the two places are the same"
+  no_side      | "the crease needs two different places, and the place that moves can't be on it"
+}
+
+pub fn read(text: Str) -> Recipe fails Mistake {
+  var recipe: Recipe? = none
+  for index, line in text.trim_prefix("\u{feff}").lines() {
+    words = line.cut('#').0.words().list()
+    if words.is_empty() { continue }
+    {
+      if edit recipe is some(begun) { begun.follow(words) } else { recipe = begin(words) }
+    } catch e {
+      message = match e {
+        Problem(problem) => "{problem.message}"
+        BadWord(bad) => "expected {bad.expected}, but found \"{bad.word}\""
+        Missed(_) => "the crease doesn't cross the bundle"
+      }
+
+      fail Mistake { line: index + 1, message }
+    }
+  }
+
+  recipe else fail Mistake { line: none, message: Problem.no_cloth.message }
+}
+
+fn begin(words: [Str]) -> Recipe {
+  ["cloth", width, height] = words else fail Problem.no_cloth
+  cloth = geometry.point(measures.length(width), measures.length(height))
+  Recipe { steps: [], stack: Stack.new(cloth) }
+}
+
+fn Recipe.follow(edit self, words: [Str]) {
+  bundle = @stack.bounds()
+  match words[0] {
+    "cloth" => fail Problem.second_cloth
+    "fold" => @add_step(words, [read_fold(words[1..], bundle)])
+    else => fail Problem.unknown
+  }
+}
+
+fn Recipe.add_step(edit self, words: [Str], take folds: List<Fold>) {
+  before = @stack
+  for fold in folds { @stack.fold(fold) }
+  @steps.push(Step { words: words.join(" "), before, folds })
+}
+
+fn read_fold(words: [Str], bundle: Bounds) -> Fold {
+  word = words.first() else fail Problem.bad_fold
+  way = Way.from_name(word) else fail BadWord { word, expected: "over or under" }
+  Fold { crease: read_crease(words[1..], bundle), way }
+}
+
+fn read_crease(words: [Str], bundle: Bounds) -> Line {
+  match words {
+    [side] => creases.along_side(bundle, read_side(side), 0.5)
+    [from, "onto", to] => {
+      Line.between(measures.place(from, bundle), measures.place(to, bundle))
+        else fail Problem.same_places
+    }
+    [moved, "across", a, b] => {
+      places = [a, b, moved].map(word => measures.place(word, bundle))
+      creases.through(places[0], places[1], places[2]) else fail Problem.no_side
+    }
+    else => fail Problem.bad_fold
+  }
+}
+
+fn read_side(word: Str) -> Side {
+  Side.from_name(word) else fail BadWord { word, expected: "left, right, top or bottom" }
+}

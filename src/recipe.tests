@@ -1,0 +1,42 @@
+import ./geometry { point }
+
+// Folds a cloth of 400 by 200 mm, and says what that makes.
+fn outcome(lines: Str) -> Text {
+  recipe = read("cloth 400 200\n{lines}") catch mistake {
+    return "{mistake.line else 0}: {mistake.message}"
+  }
+
+  bounds = recipe.stack.bounds()
+  corner = "{measures.tenths(bounds.low.x)},{measures.tenths(bounds.low.y)}"
+  "{recipe.stack.layers.size} in {measures.size_text(bounds.extent())} at {corner}"
+}
+
+expect outcome("") == "1 in 400 x 200 mm at 0,0"
+expect outcome("fold over left") == "2 in 200 x 200 mm at 200,0"
+expect outcome("fold under right # in half") == "2 in 200 x 200 mm at 0,0"
+expect outcome("fold over top\r\n\r\nfold over bottom") == "4 in 400 x 50 mm at 0,100"
+expect outcome("fold over 0,0 onto 100,0") == "2 in 350 x 200 mm at 50,0"
+expect outcome("fold over left\nfold over 0,0 onto 50%,0") == "4 in 150 x 200 mm at 250,0"
+expect outcome("fold over 100%,0 across 100,0 100,10") == "2 in 300 x 200 mm at -200,0"
+expect outcome("fold over 0,0 across 100,0 100,10") == "2 in 300 x 200 mm at 100,0"
+
+expect outcome("fold over 0,0 onto -10,0") == "2: the crease doesn't cross the bundle"
+expect outcome("\nfold over 5,5 onto 5,5") == "3: the two places are the same"
+expect outcome("fold over 5,5 across 0,0 9,9") == "2: {Problem.no_side.message}"
+expect outcome("fold up left") == "2: expected over or under, but found \"up\""
+expect outcome(each("fold", "fold over", "fold over 1,1 2,2")) == "2: {Problem.bad_fold.message}"
+expect outcome("cloth 1 1") == "2: a recipe has only one cloth"
+expect outcome("iron") == "2: {Problem.unknown.message}"
+expect read("# Nothing yet.") fails Mistake { line: none, .. }
+expect read("fold over left") fails Mistake { line: 1, .. }
+expect read("\u{feff}cloth 3 4").stack.cloth == point(3, 4)
+
+const vocabulary: List<Text> = [
+  "\nfold over", "\nfold under", "\n", "left", "top", "onto", "across", "0,0", "50%,50%",
+  "100%,0", "1e6,-1e6", "0.001,0", "3", "é", "#",
+]
+
+test "any words make a recipe or a mistake" (picks: List<u8>) {
+  words = picks.first_items(24).map(pick => vocabulary[Int(pick) % vocabulary.size])
+  expect not outcome(words.join(" ")).is_empty()
+}

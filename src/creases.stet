@@ -1,5 +1,11 @@
 // The folds that a dyer can ask for by name.
 import ./geometry { Bounds, Line, Point, point }
+import ./stack { Fold }
+
+// Cloth can't be pleated any finer than this many millimeters.
+const narrowest = 1.0
+
+pub type TooNarrow {}
 
 pub type Side = left | right | top | bottom
 
@@ -12,16 +18,66 @@ fn Side.outward(self) -> Point {
   }
 }
 
+fn span(bundle: Bounds, axis: Point) -> F64 { bundle.extent().dot(axis).abs() }
+
 // Returns the crease that moves `share` of a bundle's width or height, on one side of it.
 pub fn along_side(bundle: Bounds, side: Side, share: F64) -> Line {
   normal = side.outward()
-  span = bundle.extent().dot(normal).abs()
   middle = geometry.midpoint(bundle.low, bundle.high)
-  Line { origin: middle + normal * (span * (0.5 - share)), normal }
+  Line { origin: middle + normal * (span(bundle, normal) * (0.5 - share)), normal }
 }
 
 // Returns the crease through `a` and `b` that moves `moved`, or none if that doesn't settle one.
 pub fn through(a: Point, b: Point, moved: Point) -> Line? {
   line = try Line.through(a, b)
   [line, line.opposite()].first_where(crease => crease.has_ahead([moved]))
+}
+
+// Returns the folds that make `count` equal pleats, starting from one side.
+pub fn pleats(bundle: Bounds, side: Side, count: Int) -> List<Fold> {
+  require count >= 2
+
+  if span(bundle, side.outward()) / F64(count) < narrowest { fail TooNarrow {} }
+  accordion(List.filled_by(count - 1, at => along_side(bundle, side, F64(at + 1) / F64(count))))
+}
+
+pub type Triangle = right_angled | equilateral
+
+// Returns the folds that take a strip back and forth into triangles, starting from one end.
+pub fn triangles(bundle: Bounds, side: Side, triangle: Triangle) -> List<Fold> {
+  back = side.outward()
+  across = point(back.y.abs(), back.x.abs())
+  (length, width) = (span(bundle, back), span(bundle, across))
+  if min(length, width) <= narrowest { fail TooNarrow {} }
+
+  // Each slanting crease crosses the strip, and goes this far along it.
+  stride = match triangle {
+    :right_angled => width
+    :equilateral => width / 3.0.sqrt()
+  }
+
+  middle = geometry.midpoint(bundle.low, bundle.high)
+  var from = middle + back * (length / 2.0) - across * (width / 2.0)
+  var crossing = across * width, left = length, lines = List<Line>()
+  while left > narrowest {
+    if triangle == :right_angled and not lines.is_empty() {
+      lines.push(Line { origin: from, normal: back })
+    }
+
+    to = from + crossing - back * stride
+    lines.push(through(from, to, from + back) else panic("the crease crosses the strip"))
+    from = to
+    crossing = crossing * -1.0
+    left -= stride
+  }
+
+  accordion(lines)
+}
+
+// Folding over and under by turns keeps the layers in the order that they have along the cloth.
+fn accordion(lines: [Line]) -> List<Fold> {
+  List.filled_by(lines.size, at => Fold {
+    crease: lines[at],
+    way: if at % 2 == 0 { :over } else { :under },
+  })
 }

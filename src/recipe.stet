@@ -1,6 +1,6 @@
 // Reads a recipe. It folds the cloth as it goes, since each line is measured on the bundle that the
 // lines above it have made.
-import ./creases { Side }
+import ./creases { Side, TooNarrow, Triangle }
 import ./geometry { Bounds, Line }
 import ./measures { BadWord }
 import ./stack { Fold, Missed, Stack, Way }
@@ -13,13 +13,15 @@ pub data Recipe { steps: List<Step>, stack: Stack }
 // `line` is none if the mistake is something that the recipe leaves out.
 pub data Mistake { line: Int?, message: Text }
 
-table Problem  | message: Str {
-  no_cloth     | "a recipe begins with: cloth WIDTH HEIGHT"
-  second_cloth | "a recipe has only one cloth"
-  unknown      | "a line begins with cloth or fold"
-  bad_fold     | "after fold over or fold under, write SIDE, or X,Y onto X,Y, or X,Y across X,Y X,Y"
-  same_places  | "the two places are the same"
-  no_side      | "the crease needs two different places, and the place that moves can't be on it"
+table Problem   | message: Str {
+  no_cloth      | "a recipe begins with: cloth WIDTH HEIGHT"
+  second_cloth  | "a recipe has only one cloth"
+  unknown       | "a line begins with cloth, fold, pleat or triangles"
+  bad_fold      | "after fold over or fold under, write SIDE, or X,Y onto X,Y, or X,Y across X,Y X,Y"
+  bad_pleat     | "expected: pleat COUNT from SIDE"
+  bad_triangles | "expected: triangles 45 from SIDE, or triangles 60 from SIDE"
+  same_places   | "the two places are the same"
+  no_side       | "the crease needs two different places, and the place that moves can't be on it"
 }
 
 pub fn read(text: Str) -> Recipe fails Mistake {
@@ -34,6 +36,7 @@ pub fn read(text: Str) -> Recipe fails Mistake {
         Problem(problem) => "{problem.message}"
         BadWord(bad) => "expected {bad.expected}, but found \"{bad.word}\""
         Missed(_) => "the crease doesn't cross the bundle"
+        TooNarrow(_) => "these folds would be less than 1 mm apart"
       }
 
       fail Mistake { line: index + 1, message }
@@ -54,6 +57,8 @@ fn Recipe.follow(edit self, words: [Str]) {
   match words[0] {
     "cloth" => fail Problem.second_cloth
     "fold" => @add_step(words, [read_fold(words[1..], bundle)])
+    "pleat" => @add_step(words, read_pleats(words[1..], bundle))
+    "triangles" => @add_step(words, read_triangles(words[1..], bundle))
     else => fail Problem.unknown
   }
 }
@@ -82,6 +87,23 @@ fn read_crease(words: [Str], bundle: Bounds) -> Line {
       creases.through(places[0], places[1], places[2]) else fail Problem.no_side
     }
     else => fail Problem.bad_fold
+  }
+}
+
+fn read_pleats(words: [Str], bundle: Bounds) -> List<Fold> {
+  [word, "from", side] = words else fail Problem.bad_pleat
+  if word.to_int() is some(count) and count >= 2 {
+    return creases.pleats(bundle, read_side(side), count)
+  }
+
+  fail BadWord { word, expected: "a count of 2 or more" }
+}
+
+fn read_triangles(words: [Str], bundle: Bounds) -> List<Fold> {
+  match words {
+    ["45", "from", side] => creases.triangles(bundle, read_side(side), Triangle.right_angled)
+    ["60", "from", side] => creases.triangles(bundle, read_side(side), Triangle.equilateral)
+    else => fail Problem.bad_triangles
   }
 }
 

@@ -19,7 +19,14 @@ expect outcome("fold over 0,0 onto 100,0") == "2 in 350 x 200 mm at 50,0"
 expect outcome("fold over left\nfold over 0,0 onto 50%,0") == "4 in 150 x 200 mm at 250,0"
 expect outcome("fold over 100%,0 across 100,0 100,10") == "2 in 300 x 200 mm at -200,0"
 expect outcome("fold over 0,0 across 100,0 100,10") == "2 in 300 x 200 mm at 100,0"
+expect outcome("pleat 5 from right") == "5 in 80 x 200 mm at 0,0"
+expect outcome("pleat 2 from top\ntriangles 45 from left") == "16 in 100 x 100 mm at 300,100"
+expect outcome("pleat 2 from top\ntriangles 60 from left") == "16 in 115.5 x 100 mm at 346.4,100"
 
+expect outcome("pleat 1 from top") == "2: expected a count of 2 or more, but found \"1\""
+expect outcome("pleat 201 from top") == "2: these folds would be less than 1 mm apart"
+expect outcome("pleat 3") == "2: {Problem.bad_pleat.message}"
+expect outcome("triangles 50 from top") == "2: {Problem.bad_triangles.message}"
 expect outcome("fold over 0,0 onto -10,0") == "2: the crease doesn't cross the bundle"
 expect outcome("\nfold over 5,5 onto 5,5") == "3: the two places are the same"
 expect outcome("fold over 5,5 across 0,0 9,9") == "2: {Problem.no_side.message}"
@@ -32,8 +39,23 @@ expect read("fold over left") fails Mistake { line: 1, .. }
 expect read("\u{feff}cloth 3 4").stack.cloth == point(3, 4)
 
 const vocabulary: List<Text> = [
-  "\nfold over", "\nfold under", "\n", "left", "top", "onto", "across", "0,0", "50%,50%",
-  "100%,0", "1e6,-1e6", "0.001,0", "3", "é", "#",
+  "\npleat 3 from",
+  "\ntriangles 60 from",
+  "\nfold over",
+  "\nfold under",
+  "\n",
+  "left",
+  "top",
+  "onto",
+  "across",
+  "0,0",
+  "50%,50%",
+  "100%,0",
+  "1e6,-1e6",
+  "0.001,0",
+  "3",
+  "é",
+  "#",
 ]
 
 test "any words make a recipe or a mistake" (picks: List<u8>) {

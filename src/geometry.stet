@@ -63,6 +63,14 @@ pub fn Line.clip(self, corners: [Point]) -> List<Point> {
   kept
 }
 
+pub fn distance_to_segment(place: Point, from: Point, to: Point) -> F64 {
+  along = to - from
+  progress = (place - from).dot(along)
+  if progress <= 0.0 { return (place - from).length() }
+  if progress >= along.length_squared() { return (place - to).length() }
+  along.cross(place - from).abs() / along.length()
+}
+
 // Returns the two ends of each side of a polygon.
 pub fn sides(corners: [Point]) -> List<(Point, Point)> {
   List.filled_by(corners.size, at => (corners[at], corners[(at + 1) % corners.size]))

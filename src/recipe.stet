@@ -1,14 +1,15 @@
 // Reads a recipe. It folds the cloth as it goes, since each line is measured on the bundle that the
 // lines above it have made.
+import ./clamp { Clamp, Shape }
 import ./creases { Side, TooNarrow, Triangle }
-import ./geometry { Bounds, Line }
+import ./geometry { Bounds, Line, Point }
 import ./measures { BadWord }
 import ./stack { Fold, Missed, Stack, Way }
 
 // One line's folds, and the bundle that they start from.
 pub data Step { words: Text, before: Stack, folds: List<Fold> }
 
-pub data Recipe { steps: List<Step>, stack: Stack }
+pub data Recipe { steps: List<Step>, stack: Stack, clamp: Clamp = Clamp {} }
 
 // `line` is none if the mistake is something that the recipe leaves out.
 pub data Mistake { line: Int?, message: Text }
@@ -16,12 +17,15 @@ pub data Mistake { line: Int?, message: Text }
 table Problem   | message: Str {
   no_cloth      | "a recipe begins with: cloth WIDTH HEIGHT"
   second_cloth  | "a recipe has only one cloth"
-  unknown       | "a line begins with cloth, fold, pleat or triangles"
+  unknown       | "a line begins with cloth, fold, pleat, triangles or block"
   bad_fold      | "after fold over or fold under, write SIDE, or X,Y onto X,Y, or X,Y across X,Y X,Y"
   bad_pleat     | "expected: pleat COUNT from SIDE"
   bad_triangles | "expected: triangles 45 from SIDE, or triangles 60 from SIDE"
   same_places   | "the two places are the same"
   no_side       | "the crease needs two different places, and the place that moves can't be on it"
+  fold_too_late | "the folds come before the blocks"
+  bad_block     | "after block front, block back or block both, write circle X,Y RADIUS, ring X,Y INNER OUTER, rectangle X,Y X,Y, bar X,Y X,Y WIDTH or polygon X,Y X,Y X,Y ..."
+  no_area       | "the block has no area"
 }
 
 pub fn read(text: Str) -> Recipe fails Mistake {
@@ -59,11 +63,14 @@ fn Recipe.follow(edit self, words: [Str]) {
     "fold" => @add_step(words, [read_fold(words[1..], bundle)])
     "pleat" => @add_step(words, read_pleats(words[1..], bundle))
     "triangles" => @add_step(words, read_triangles(words[1..], bundle))
+    "block" => @add_block(words[1..], bundle)
     else => fail Problem.unknown
   }
 }
 
 fn Recipe.add_step(edit self, words: [Str], take folds: List<Fold>) {
+  if not (@clamp.front.is_empty() and @clamp.back.is_empty()) { fail Problem.fold_too_late }
+
   before = @stack
   for fold in folds { @stack.fold(fold) }
   @steps.push(Step { words: words.join(" "), before, folds })
@@ -83,7 +90,7 @@ fn read_crease(words: [Str], bundle: Bounds) -> Line {
         else fail Problem.same_places
     }
     [moved, "across", a, b] => {
-      places = [a, b, moved].map(word => measures.place(word, bundle))
+      places = read_places([a, b, moved], bundle)
       creases.through(places[0], places[1], places[2]) else fail Problem.no_side
     }
     else => fail Problem.bad_fold
@@ -109,4 +116,37 @@ fn read_triangles(words: [Str], bundle: Bounds) -> List<Fold> {
 
 fn read_side(word: Str) -> Side {
   Side.from_name(word) else fail BadWord { word, expected: "left, right, top or bottom" }
+}
+
+fn Recipe.add_block(edit self, words: [Str], bundle: Bounds) {
+  if words.size < 2 { fail Problem.bad_block }
+  faces = words[0]
+  if faces is not "front" | "back" | "both" {
+    fail BadWord { word: faces, expected: "front, back or both" }
+  }
+
+  shape = read_shape(words[1..], bundle) else fail Problem.no_area
+  if faces != "back" { @clamp.front.push(shape) }
+  if faces != "front" { @clamp.back.push(shape) }
+}
+
+// Returns none for a shape that has no area.
+fn read_shape(words: [Str], bundle: Bounds) -> Shape? {
+  match words {
+    ["circle", center, radius] => :circle(measures.place(center, bundle), measures.length(radius))
+    ["ring", center, from, to] => {
+      (inner, outer) = (measures.length(from), measures.length(to))
+      if inner < outer { :ring(measures.place(center, bundle), inner, outer) } else { none }
+    }
+    ["rectangle", _, _] => clamp.polygon(Bounds.around(read_places(words[1..], bundle)).corners())
+    ["bar", from, to, width] => {
+      clamp.bar(measures.place(from, bundle), measures.place(to, bundle), measures.length(width))
+    }
+    ["polygon", _, _, _, ..] => clamp.polygon(read_places(words[1..], bundle))
+    else => fail Problem.bad_block
+  }
+}
+
+fn read_places(words: [Str], bundle: Bounds) -> List<Point> {
+  words.map(word => measures.place(word, bundle))
 }

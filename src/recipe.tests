@@ -38,11 +38,35 @@ expect read("# Nothing yet.") fails Mistake { line: none, .. }
 expect read("fold over left") fails Mistake { line: 1, .. }
 expect read("\u{feff}cloth 3 4").stack.cloth == point(3, 4)
 
+test "blocks are measured on the folded bundle, and go on the faces that they name" {
+  recipe = read("""
+    cloth 400 200
+    fold over left
+    block front circle 50%,50% 20
+    block back ring 0,0 5 8
+    block both rectangle 10,10 0,0
+    """)
+  square = Shape.polygon([point(200, 0), point(210, 0), point(210, 10), point(200, 10)])
+  expect recipe.clamp.front == [:circle(point(300, 100), 20), square]
+  expect recipe.clamp.back == [:ring(point(200, 0), 5, 8), square]
+}
+
+expect outcome("block both bar 0,0 9,9 3\nfold over left") == "3: the folds come before the blocks"
+expect outcome("block top circle 0,0 3") == "2: expected front, back or both, but found \"top\""
+expect outcome(each("block", "block both polygon 0,0 1,1")) == "2: {Problem.bad_block.message}"
+
+test "a block needs an area" {
+  shape = each("ring 0,0 5 5", "rectangle 0,0 0,9", "bar 1,1 1,1 5", "polygon 0,0 1,1 2,2")
+  expect outcome("block both {shape}") == "2: the block has no area"
+}
+
 const vocabulary: List<Text> = [
   "\npleat 3 from",
   "\ntriangles 60 from",
   "\nfold over",
   "\nfold under",
+  "\nblock both polygon",
+  "\nblock back bar",
   "\n",
   "left",
   "top",

@@ -1,0 +1,74 @@
+// The blocks that are pressed on the two faces of the bundle. Their places are on the table.
+import ./geometry { Line, Point }
+
+pub type Face = front | back
+
+pub type Shape =
+  | circle(center: Point, radius: F64)
+  | ring(center: Point, inner: F64, outer: F64)
+  | polygon(corners: List<Point>)
+
+// Returns a polygon, or none if its corners are all in line.
+pub fn polygon(take corners: List<Point>) -> Shape? {
+  has_area = geometry.sides(corners)
+    .any(((from, to)) => { geometry.area([corners[0], from, to]) > geometry.tolerance })
+
+  if has_area { :polygon(corners) } else { none }
+}
+
+// Returns a stick with square ends, or none if they're at the same place.
+pub fn bar(from: Point, to: Point, width: F64) -> Shape? {
+  aside = (try Line.through(from, to)).normal * (width / 2.0)
+  :polygon([from + aside, to + aside, to - aside, from - aside])
+}
+
+// Returns how far a place is from the shape. Inside it, that's negative.
+fn Shape.gap(self, place: Point) -> F64 {
+  match self {
+    :circle(center, radius) => (place - center).length() - radius
+    :ring(center, inner, outer) => {
+      distance = (place - center).length()
+      max(distance - outer, inner - distance)
+    }
+    :polygon(corners) => polygon_gap(corners, place)
+  }
+}
+
+// A place is inside if a ray from it crosses an odd number of sides.
+fn polygon_gap(corners: [Point], place: Point) -> F64 {
+  var nearest = F64.infinity(), is_inside = false
+  for at, from in corners {
+    to = corners[(at + 1) % corners.size]
+    nearest = min(nearest, geometry.distance_to_segment(place, from, to))
+    if (from.y > place.y) != (to.y > place.y) {
+      crossing = from.x + (to.x - from.x) * (place.y - from.y) / (to.y - from.y)
+      if place.x < crossing { is_inside = not is_inside }
+    }
+  }
+
+  if is_inside { -nearest } else { nearest }
+}
+
+pub data Clamp { front: List<Shape> = [], back: List<Shape> = [] }
+
+// Returns how far a place is from the nearest block on a face, or infinity if it has none.
+pub fn Clamp.gap(self, face: Face, place: Point) -> F64 {
+  blocks = match face {
+    :front => @front[..]
+    :back => @back[..]
+  }
+
+  var nearest = F64.infinity()
+  for block in blocks { nearest = min(nearest, block.gap(place)) }
+  nearest
+}
+
+// A block covers its own rim, so that one that's cut to fit the bundle leaves nothing out.
+pub fn Clamp.covers(self, face: Face, place: Point) -> Bool {
+  @gap(face, place) <= 2.0 * geometry.tolerance
+}
+
+// Whether the cloth at a place is fully clamped.
+pub fn Clamp.pinches(self, place: Point) -> Bool {
+  @covers(:front, place) and @covers(:back, place)
+}

@@ -1,5 +1,7 @@
 // Folded cloths for the other modules' tests.
+import ./exposure { Bundle }
 import ./geometry { Line, Point, point }
+import ./recipe
 import ./stack { Fold, Stack, Way }
 
 pub type Tenth = Int where 0 <= it <= 10
@@ -34,4 +36,9 @@ pub fn spot_at(at: (u8, u8)) -> Point {
 // Returns the fold that moves whatever is left of `x`.
 pub fn left_of(x: F64, way: Way) -> Fold {
   Fold { crease: Line { origin: point(x, 0), normal: point(-1, 0) }, way }
+}
+
+pub fn bundle_of(text: Str) -> Bundle {
+  plan = recipe.read(text) catch mistake { panic("the sample is wrong: {mistake.message}") }
+  Bundle.new(plan.stack, plan.clamp)
 }

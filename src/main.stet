@@ -1,22 +1,41 @@
-// The command: it reads a recipe, and says what the recipe makes.
+// The command: it reads a recipe, saves its pictures, and says what it made.
 import cli
 import io
 import system
+import ./exposure { Bundle }
+import ./grid { Grid, Span }
+import ./picture
 import ./recipe { Mistake }
 import ./report
+import ./shade { Dip }
 
 // Previews a folded and clamped indigo pattern.
 data Options {
   recipe: cli.FileOrDash,
-  facets: Bool,  // list each facet's position, orientation and layer
+  cloth: cli.File?,   // where to save the opened cloth as PPM, if not in cloth.ppm
+  size: Span = 1200,  // pixels along the cloth's longer side
+  dip: Dip?,          // a dipping time to try in place of the recipe's
+  facets: Bool,       // list each facet's position, orientation and layer
 }
 
 Options is cli.Cli { recipe as "RECIPE" }
 
+// An output is the same file as the recipe or the other output.
+type Clash { message: Text }
+
 fn run(options: Options) {
+  cloth_path: Path = if options.cloth is some(file) { file.path() } else { "cloth.ppm" }
+  if options.recipe.path() is some(path) and io.is_same_file(path, cloth_path) {
+    fail Clash { message: "the cloth would be saved over the recipe" }
+  }
+
   bytes = io.reader_or_stdin(options.recipe.path()).read_all()
   text = bytes.utf8() else fail Mistake { line: none, message: "the recipe isn't UTF-8 text" }
   plan = recipe.read(text)
+
+  grid = Grid.new(plan.stack.cloth, options.size)
+  ppm = picture.ppm(Bundle.new(plan.stack, plan.clamp), grid, options.dip else plan.dip)
+  io.save_or_print(cloth_path, add => add(ppm))
 
   io.write_stdout(report.summary(plan.stack))
   if options.facets { io.write_stdout(report.facet_table(plan.stack)) }
@@ -30,6 +49,7 @@ fn main() -> u8 {
         line = if mistake.line is some(number) { "line {number}: " } else { "" }
         io.report(1, "indigo: {system.unquoted_line(line + mistake.message)}")
       }
+      Clash(clash) => io.report(2, "indigo: {system.unquoted_line(clash.message)}")
       io.Error(reason) => io.report(2, "indigo: {reason}")
     }
   }

@@ -1,7 +1,7 @@
 // These tests run the real main on a simulated machine.
-import server/scenarios { CommandResult, run_command }
+import server/scenarios { CommandResult, read_file, read_file_bytes, run_command }
 
-const quarters = "cloth 200 100\nfold over left\nfold under top\n"
+const quarters = "cloth 200 100\nfold over left\nfold under top\ndip 10m\n"
 
 fn with_tool(scene: fn()) {
   scenarios.run(main, autostart: false, files: [("quarters", quarters)], scene)
@@ -18,8 +18,8 @@ test "the facets are listed from the front" with scenarios {
 
     """
   with_tool(() => {
-    expect run_command("quarters --facets") == CommandResult { stdout: expected }
-    expect run_command("- --facets", input: quarters) == CommandResult { stdout: expected }
+    expect run_command("quarters --facets --size 8") == CommandResult { stdout: expected }
+    expect run_command("- --facets --size 8", input: quarters) == CommandResult { stdout: expected }
   })
 }
 
@@ -33,5 +33,27 @@ test "a mistake in the recipe exits with 1, and a missing file with 2" with scen
     expect run_command("x")
       == CommandResult { exit_code: 2, stderr: "indigo: \"x\": no such file or folder\n" }
     expect run_command("--help").stdout.contains("usage")
+  })
+}
+
+fn saved(name: Str) -> List<u8> { read_file_bytes(name) else panic("{name} wasn't saved") }
+
+test "the cloth is saved as a PPM, and --dip replaces the recipe's time" with scenarios {
+  header = "P6\n8 4\n255\n"
+  with_tool(() => {
+    expect run_command("quarters --size 8").exit_code == 0
+    expect run_command("quarters --size 8 --dip 1m --cloth brief.ppm").exit_code == 0
+    (long, brief) = (saved("cloth.ppm"), saved("brief.ppm"))
+    expect long.starts_with(header) and long.size == header.size + 8 * 4 * 3
+    expect every at in header.size..long.size { long[at] < brief[at] }
+  })
+}
+
+test "a bad option exits with 2, and nothing is saved" with scenarios {
+  options = each("--size 0", "--dip=-1m", "--cloth ./quarters")
+  with_tool(() => {
+    expect run_command("quarters {options}").exit_code == 2
+    expect read_file("quarters") == quarters
+    expect read_file("cloth.ppm") is none
   })
 }

@@ -1,15 +1,20 @@
 // Reads a recipe. It folds the cloth as it goes, since each line is measured on the bundle that the
 // lines above it have made.
+import time
 import ./clamp { Clamp, Shape }
 import ./creases { Side, TooNarrow, Triangle }
 import ./geometry { Bounds, Line, Point }
 import ./measures { BadWord }
+import ./shade { Dip }
 import ./stack { Fold, Missed, Stack, Way }
 
 // One line's folds, and the bundle that they start from.
 pub data Step { words: Text, before: Stack, folds: List<Fold> }
 
-pub data Recipe { steps: List<Step>, stack: Stack, clamp: Clamp = Clamp {} }
+pub data Recipe { steps: List<Step>, stack: Stack, clamp: Clamp, dip: Dip }
+
+// What the lines so far have made.
+type Draft { steps: List<Step> = [], stack: Stack, clamp: Clamp = Clamp {}, dip: Dip? = none }
 
 // `line` is none if the mistake is something that the recipe leaves out.
 pub data Mistake { line: Int?, message: Text }
@@ -17,7 +22,7 @@ pub data Mistake { line: Int?, message: Text }
 table Problem   | message: Str {
   no_cloth      | "a recipe begins with: cloth WIDTH HEIGHT"
   second_cloth  | "a recipe has only one cloth"
-  unknown       | "a line begins with cloth, fold, pleat, triangles or block"
+  unknown       | "a line begins with cloth, fold, pleat, triangles, block or dip"
   bad_fold      | "after fold over or fold under, write SIDE, or X,Y onto X,Y, or X,Y across X,Y X,Y"
   bad_pleat     | "expected: pleat COUNT from SIDE"
   bad_triangles | "expected: triangles 45 from SIDE, or triangles 60 from SIDE"
@@ -26,15 +31,17 @@ table Problem   | message: Str {
   fold_too_late | "the folds come before the blocks"
   bad_block     | "after block front, block back or block both, write circle X,Y RADIUS, ring X,Y INNER OUTER, rectangle X,Y X,Y, bar X,Y X,Y WIDTH or polygon X,Y X,Y X,Y ..."
   no_area       | "the block has no area"
+  no_dip        | "a recipe ends with: dip TIME"
+  after_dip     | "nothing comes after the dip"
 }
 
 pub fn read(text: Str) -> Recipe fails Mistake {
-  var recipe: Recipe? = none
+  var draft: Draft? = none
   for index, line in text.trim_prefix("\u{feff}").lines() {
     words = line.cut('#').0.words().list()
     if words.is_empty() { continue }
     {
-      if edit recipe is some(begun) { begun.follow(words) } else { recipe = begin(words) }
+      if edit draft is some(begun) { begun.follow(words) } else { draft = begin(words) }
     } catch e {
       message = match e {
         Problem(problem) => "{problem.message}"
@@ -47,16 +54,20 @@ pub fn read(text: Str) -> Recipe fails Mistake {
     }
   }
 
-  recipe else fail Mistake { line: none, message: Problem.no_cloth.message }
+  done = draft else fail Mistake { line: none, message: Problem.no_cloth.message }
+  dip = done.dip else fail Mistake { line: none, message: Problem.no_dip.message }
+  Recipe { steps: done.steps, stack: done.stack, clamp: done.clamp, dip }
 }
 
-fn begin(words: [Str]) -> Recipe {
+fn begin(words: [Str]) -> Draft {
   ["cloth", width, height] = words else fail Problem.no_cloth
   cloth = geometry.point(measures.length(width), measures.length(height))
-  Recipe { steps: [], stack: Stack.new(cloth) }
+  Draft { stack: Stack.new(cloth) }
 }
 
-fn Recipe.follow(edit self, words: [Str]) {
+fn Draft.follow(edit self, words: [Str]) {
+  if @dip is not none { fail Problem.after_dip }
+
   bundle = @stack.bounds()
   match words[0] {
     "cloth" => fail Problem.second_cloth
@@ -64,11 +75,12 @@ fn Recipe.follow(edit self, words: [Str]) {
     "pleat" => @add_step(words, read_pleats(words[1..], bundle))
     "triangles" => @add_step(words, read_triangles(words[1..], bundle))
     "block" => @add_block(words[1..], bundle)
+    "dip" => @dip = read_dip(words[1..].join(" "))
     else => fail Problem.unknown
   }
 }
 
-fn Recipe.add_step(edit self, words: [Str], take folds: List<Fold>) {
+fn Draft.add_step(edit self, words: [Str], take folds: List<Fold>) {
   if not (@clamp.front.is_empty() and @clamp.back.is_empty()) { fail Problem.fold_too_late }
 
   before = @stack
@@ -118,7 +130,7 @@ fn read_side(word: Str) -> Side {
   Side.from_name(word) else fail BadWord { word, expected: "left, right, top or bottom" }
 }
 
-fn Recipe.add_block(edit self, words: [Str], bundle: Bounds) {
+fn Draft.add_block(edit self, words: [Str], bundle: Bounds) {
   if words.size < 2 { fail Problem.bad_block }
   faces = words[0]
   if faces is not "front" | "back" | "both" {
@@ -149,4 +161,9 @@ fn read_shape(words: [Str], bundle: Bounds) -> Shape? {
 
 fn read_places(words: [Str], bundle: Bounds) -> List<Point> {
   words.map(word => measures.place(word, bundle))
+}
+
+fn read_dip(word: Str) -> Dip {
+  if time.parse_duration(word) is some(dip) and dip >= 0s { return dip }
+  fail BadWord { word, expected: "a time such as 90s, 10m or 1h30m" }
 }

@@ -2,7 +2,7 @@ import ./geometry { point }
 
 // Folds a cloth of 400 by 200 mm, and says what that makes.
 fn outcome(lines: Str) -> Text {
-  recipe = read("cloth 400 200\n{lines}") catch mistake {
+  recipe = read("cloth 400 200\n{lines}\ndip 1m") catch mistake {
     return "{mistake.line else 0}: {mistake.message}"
   }
 
@@ -36,7 +36,7 @@ expect outcome("cloth 1 1") == "2: a recipe has only one cloth"
 expect outcome("iron") == "2: {Problem.unknown.message}"
 expect read("# Nothing yet.") fails Mistake { line: none, .. }
 expect read("fold over left") fails Mistake { line: 1, .. }
-expect read("\u{feff}cloth 3 4").stack.cloth == point(3, 4)
+expect read("\u{feff}cloth 3 4\ndip 1m").stack.cloth == point(3, 4)
 
 test "blocks are measured on the folded bundle, and go on the faces that they name" {
   recipe = read("""
@@ -45,6 +45,7 @@ test "blocks are measured on the folded bundle, and go on the faces that they na
     block front circle 50%,50% 20
     block back ring 0,0 5 8
     block both rectangle 10,10 0,0
+    dip 1m
     """)
   square = Shape.polygon([point(200, 0), point(210, 0), point(210, 10), point(200, 10)])
   expect recipe.clamp.front == [:circle(point(300, 100), 20), square]
@@ -59,6 +60,11 @@ test "a block needs an area" {
   shape = each("ring 0,0 5 5", "rectangle 0,0 0,9", "bar 1,1 1,1 5", "polygon 0,0 1,1 2,2")
   expect outcome("block both {shape}") == "2: the block has no area"
 }
+
+expect read("cloth 3 4\ndip 1h 30m").dip == 90m
+expect read("cloth 3 4") fails Mistake { line: none, message: "a recipe ends with: dip TIME" }
+expect outcome("dip 5m") == "3: nothing comes after the dip"
+expect outcome(each("dip", "dip 10", "dip -1m")).starts_with("2: expected a time such as 90s")
 
 const vocabulary: List<Text> = [
   "\npleat 3 from",

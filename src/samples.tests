@@ -38,7 +38,11 @@ pub fn left_of(x: F64, way: Way) -> Fold {
   Fold { crease: Line { origin: point(x, 0), normal: point(-1, 0) }, way }
 }
 
+// Takes a recipe without its dip.
 pub fn bundle_of(text: Str) -> Bundle {
-  plan = recipe.read(text) catch mistake { panic("the sample is wrong: {mistake.message}") }
+  plan = recipe.read("{text}\ndip 1m") catch mistake {
+    panic("the sample is wrong: {mistake.message}")
+  }
+
   Bundle.new(plan.stack, plan.clamp)
 }

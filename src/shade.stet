@@ -1,0 +1,60 @@
+// Turns a patch of cloth and a dipping time into a color. This works in whole numbers, so that no
+// rounding can make a longer dip paler.
+import ./soaking { Patch }
+
+pub type Dip = Duration where it >= 0s, "can't be negative"
+
+// How far the dye has crept, in micrometers. The longest Duration takes it 2^30.
+type Reach = Int where 0 <= it <= 1 << 30
+
+// From none of something to all of it.
+const whole = 1024
+type Share = Int where 0 <= it <= whole
+
+type Uptake = Int where 0 <= it <= 2 * whole
+type Dose = Int where 0 <= it <= 1 << 31
+
+// How one of red, green and blue goes from bare linen to the deepest indigo. It's halfway there at
+// `half_dose`. Red goes first and blue last, so a little dye is sky blue and not gray.
+table Channel | bare: Int | deepest: Int | half_dose: Int {
+  red         | 243       | 2            | 2_200
+  green       | 239       | 12           | 3_700
+  blue        | 228       | 44           | 8_000
+}
+
+// Dye creeps as the square root of time: about 25 mm in ten minutes.
+fn reach_after(dip: Dip) -> Reach { dip.micros().isqrt() }
+
+// This is all at an open surface, and falls to nothing at the farthest that the dye has reached.
+fn wetness(distance: Reach, reach: Reach) -> Share {
+  if distance >= reach { 0 } else { whole - distance * whole / reach }
+}
+
+fn dose_at(wet: Share, uptake: Uptake, reach: Reach) -> Dose {
+  wet * wet * wet * uptake / (whole * whole) * reach / (whole * whole)
+}
+
+fn dose(patch: Patch, reach: Reach) -> Dose {
+  millimeters = patch.distance else return 0
+
+  // No dip reaches past the clamp on the distance.
+  distance = (millimeters * 1000.0).to_int_clamped(0, 1 << 30)
+  uptake = (F64(patch.uptake) * F64(whole)).to_int_clamped(0, 2 * whole)
+  dose_at(wetness(distance, reach), uptake, reach)
+}
+
+// `light` is the share of the light that the threads give back.
+fn level(channel: Channel, dose: Dose, light: Share) -> u8 {
+  left = (channel.bare - channel.deepest) * channel.half_dose / (channel.half_dose + dose)
+  u8((channel.deepest + left) * light / whole)
+}
+
+fn light_of(patch: Patch) -> Share { (990.0 + 34.0 * F64(patch.slub)).to_int_clamped(0, whole) }
+
+// Returns the red, green and blue of each patch in turn.
+pub fn colors(patches: [Patch], dip: Dip) -> List<u8> {
+  reach = reach_after(dip)
+  List.filled_by(3 * patches.size, at => {
+    level(Channel.all[at % 3], dose(patches[at / 3], reach), light_of(patches[at / 3]))
+  })
+}

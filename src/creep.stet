@@ -3,7 +3,7 @@
 import ./grid { Grid }
 
 // Soaking through one layer takes as long as creeping this far along it.
-const through_layer = 4.5
+const through_layer = 2.5
 
 pub data Site {
   is_pinched: Bool,

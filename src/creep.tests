@@ -15,7 +15,7 @@ test "dye goes around pinched cloth, and through to the layer that it touches" {
   expect distances(small, sites, sources)[2] is none
 
   sites[4].behind = 2
-  expect distances(small, sites, sources)[2] == 8.5
+  expect distances(small, sites, sources)[2] == 6.5
 }
 
 // Tries every pair of pixels, as many times as a path can be long.
@@ -36,7 +36,7 @@ fn plain_distances(sites: [Site], sources: [Arrival]) -> List<F64?> {
         }
 
         if start.in_front == u32(to) or start.behind == u32(to) {
-          best[to] = min(best[to], best[from] + 4.5)
+          best[to] = min(best[to], best[from] + 2.5)
         }
       }
     }

@@ -12,8 +12,8 @@ fn bumps(at: Point, width: F64, height: F64, kind: F64) -> F64 {
 // How much the threads hold dye back, across and down, where 1 is usual. Some threads wick better
 // than their neighbors, which frays the dye's edge along the weave.
 pub fn drag(spot: Point) -> Point {
-  blotch = 1.0 + 0.25 * bumps(spot, 23, 23, 1) + 0.12 * bumps(spot, 6, 6, 2)
-  geometry.point(1.0 + 0.45 * bumps(spot, 14, 0.9, 3), 1.0 + 0.45 * bumps(spot, 0.9, 14, 4))
+  blotch = 0.85 + 0.25 * bumps(spot, 23, 23, 1) + 0.1 * bumps(spot, 6, 6, 2)
+  geometry.point(1.0 + 0.35 * bumps(spot, 14, 0.9, 3), 1.0 + 0.35 * bumps(spot, 0.9, 14, 4))
     * blotch
 }
 

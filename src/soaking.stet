@@ -8,13 +8,13 @@ import ./linen
 
 // In the middle of a thick bundle, dye has this many millimeters more to go to get in at an edge,
 // and then creeps more slowly by this share.
-const tight_entry = 5.0
-const tight_drag = 0.45
+const tight_entry = 4.0
+const tight_drag = 0.25
 
 // Beside a pinch the cloth is squeezed, and takes less dye. The squeezed margin is sharp on the
 // outer layers and blurs inside. These are its widths in millimeters.
-const outer_margin = 2.5
-const inner_margin = 11.0
+const outer_margin = 3.5
+const inner_margin = 13.0
 
 // What a pixel's color depends on, apart from the dipping time.
 pub data Patch {

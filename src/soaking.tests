@@ -20,14 +20,14 @@ test "flat cloth is all at the surface" {
 test "far from the edges, dye has one more layer to cross for each that's in the way" {
   cloth = soaked("cloth 400 80\npleat 5 from left")
   expect [41.0, 121.0, 201.0, 281.0, 361.0].map(x => cloth.distance(x, 41))
-    == [0.0, 4.5, 9.0, 4.5, 0.0]
+    == [0.0, 2.5, 5.0, 2.5, 0.0]
 }
 
 test "a block on one face sends the dye round by the other" {
   cloth = soaked("cloth 240 80\npleat 3 from left\nblock back circle 50%,50% 36")
 
   // The left pleat goes over and then under, which leaves it at the back.
-  expect [41.0, 121.0, 201.0].map(x => cloth.distance(x, 41)) == [9.0, 4.5, 0.0]
+  expect [41.0, 121.0, 201.0].map(x => cloth.distance(x, 41)) == [5.0, 2.5, 0.0]
 }
 
 test "an open edge is quicker than the layers above it" {
@@ -37,8 +37,8 @@ test "an open edge is quicker than the layers above it" {
 
 test "cloth inside a pinched ring gets dye only through the faces" {
   ring = "cloth 240 80\npleat 3 from left\nblock both ring 50%,50% 10 16\n"
-  expect soaked(ring).distance(121, 41) == 4.5
-  expect soaked(ring + "block front circle 50%,50% 16").distance(121, 41) == 4.5
+  expect soaked(ring).distance(121, 41) == 2.5
+  expect soaked(ring + "block front circle 50%,50% 16").distance(121, 41) == 2.5
 }
 
 test "blocks that cover the bundle keep all dye out, and without them it gets everywhere" (

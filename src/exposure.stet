@@ -23,6 +23,7 @@ pub type Bundle {
   edges: List<List<Edge>>,  // For each layer.
   hinges: List<Hinge>,
 }
+  claim @edges.size == @stack.layers.size
 
 pub fn Bundle.new(take stack: Stack, take clamp: Clamp) -> Bundle {
   edges = stack.layers.map(facet => edges_of(facet))

@@ -35,12 +35,15 @@ fn dose_at(wet: Share, uptake: Uptake, reach: Reach) -> Dose {
 }
 
 fn dose(patch: Patch, reach: Reach) -> Dose {
-  millimeters = patch.distance else return 0
+  distance = patch.distance else return 0
+  dose_at(wetness(micrometers(distance), reach), uptake_of(patch), reach)
+}
 
-  // No dip reaches past the clamp on the distance.
-  distance = (millimeters * 1000.0).to_int_clamped(0, 1 << 30)
-  uptake = (F64(patch.uptake) * F64(whole)).to_int_clamped(0, 2 * whole)
-  dose_at(wetness(distance, reach), uptake, reach)
+// Anything farther than the longest reach is as good as that far.
+fn micrometers(millimeters: F64) -> Reach { (millimeters * 1000.0).to_int_clamped(0, 1 << 30) }
+
+fn uptake_of(patch: Patch) -> Uptake {
+  (F64(patch.uptake) * F64(whole)).to_int_clamped(0, 2 * whole)
 }
 
 // `light` is the share of the light that the threads give back.
@@ -53,8 +56,49 @@ fn light_of(patch: Patch) -> Share { (990.0 + 34.0 * F64(patch.slub)).to_int_cla
 
 // Returns the red, green and blue of each patch in turn.
 pub fn colors(patches: [Patch], dip: Dip) -> List<u8> {
-  reach = reach_after(dip)
-  List.filled_by(3 * patches.size, at => {
-    level(Channel.all[at % 3], dose(patches[at / 3], reach), light_of(patches[at / 3]))
-  })
+  claim result.size == 3 * patches.size
+  claim every at, byte in result { byte == color_byte(patches, at, dip) }
+
+  List.filled_by(3 * patches.size, at => color_byte(patches, at, dip))
+}
+
+pub fn color_byte(patches: [Patch], at: Size, dip: Dip) -> u8 {
+  require at < 3 * patches.size
+
+  level(Channel.all[at % 3], dose(patches[at / 3], reach_after(dip)), light_of(patches[at / 3]))
+}
+
+pub proof fn longer_is_never_paler(patches: [Patch], at: Size, brief: Dip, long: Dip) {
+  require at < 3 * patches.size, brief <= long
+
+  claim color_byte(patches, at, long) <= color_byte(patches, at, brief)
+
+  patch = patches[at / 3]
+  (near, far) = (reach_after(brief), reach_after(long))
+  prove near <= far
+  if patch.distance is some(millimeters) {
+    distance = micrometers(millimeters)
+    wetness_grows(distance, near, far)
+    dose_grows(wetness(distance, near), wetness(distance, far), uptake_of(patch), near, far)
+  }
+
+  level_falls(Channel.all[at % 3], dose(patch, near), dose(patch, far), light_of(patch))
+}
+
+proof fn wetness_grows(distance: Reach, near: Reach, far: Reach) {
+  require near <= far
+
+  claim wetness(distance, near) <= wetness(distance, far)
+}
+
+proof fn dose_grows(damp: Share, wet: Share, uptake: Uptake, near: Reach, far: Reach) {
+  require damp <= wet, near <= far
+
+  claim dose_at(damp, uptake, near) <= dose_at(wet, uptake, far)
+}
+
+proof fn level_falls(channel: Channel, less: Dose, more: Dose, light: Share) {
+  require less <= more
+
+  claim level(channel, more, light) <= level(channel, less, light)
 }

@@ -2,10 +2,11 @@
 import cli
 import io
 import system
+import ./diagram
 import ./exposure { Bundle }
 import ./grid { Grid, Span }
 import ./picture
-import ./recipe { Mistake }
+import ./recipe { Mistake, Recipe }
 import ./report
 import ./shade { Dip }
 
@@ -13,6 +14,7 @@ import ./shade { Dip }
 data Options {
   recipe: cli.FileOrDash,
   cloth: cli.File?,   // where to save the opened cloth as PPM, if not in cloth.ppm
+  steps: cli.File?,   // where to save the folding steps as SVG, if not in steps.svg
   size: Span = 1200,  // pixels along the cloth's longer side
   dip: Dip?,          // a dipping time to try in place of the recipe's
   facets: Bool,       // list each facet's position, orientation and layer
@@ -23,19 +25,34 @@ Options is cli.Cli { recipe as "RECIPE" }
 // An output is the same file as the recipe or the other output.
 type Clash { message: Text }
 
+fn keep_apart(first: Path, second: Path, message: Str) {
+  if io.is_same_file(first, second) { fail Clash { message } }
+}
+
+fn read_recipe(path: Path?) -> Recipe {
+  bytes = io.reader_or_stdin(path).read_all()
+  text = bytes.utf8() else fail Mistake { line: none, message: "the recipe isn't UTF-8 text" }
+  recipe.read(text)
+}
+
 fn run(options: Options) {
   cloth_path: Path = if options.cloth is some(file) { file.path() } else { "cloth.ppm" }
-  if options.recipe.path() is some(path) and io.is_same_file(path, cloth_path) {
-    fail Clash { message: "the cloth would be saved over the recipe" }
+  steps_path: Path = if options.steps is some(file) { file.path() } else { "steps.svg" }
+  if options.recipe.path() is some(path) {
+    keep_apart(path, cloth_path, "the cloth would be saved over the recipe")
+    keep_apart(path, steps_path, "the steps would be saved over the recipe")
   }
 
-  bytes = io.reader_or_stdin(options.recipe.path()).read_all()
-  text = bytes.utf8() else fail Mistake { line: none, message: "the recipe isn't UTF-8 text" }
-  plan = recipe.read(text)
-
+  var plan = read_recipe(options.recipe.path())
+  if options.dip is some(dip) { plan.dip = dip }
   grid = Grid.new(plan.stack.cloth, options.size)
-  ppm = picture.ppm(Bundle.new(plan.stack, plan.clamp), grid, options.dip else plan.dip)
+  ppm = picture.ppm(Bundle.new(plan.stack, plan.clamp), grid, plan.dip)
+  svg = diagram.svg(plan)
+
+  // Two new files can only be compared once one of them exists.
   io.save_or_print(cloth_path, add => add(ppm))
+  keep_apart(cloth_path, steps_path, "the steps would be saved over the cloth")
+  io.save_or_print(steps_path, add => add(svg))
 
   io.write_stdout(report.summary(plan.stack))
   if options.facets { io.write_stdout(report.facet_table(plan.stack)) }

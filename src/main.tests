@@ -50,10 +50,21 @@ test "the cloth is saved as a PPM, and --dip replaces the recipe's time" with sc
 }
 
 test "a bad option exits with 2, and nothing is saved" with scenarios {
-  options = each("--size 0", "--dip=-1m", "--cloth ./quarters")
+  options = each("--size 0", "--dip=-1m", "--cloth ./quarters", "--steps quarters")
   with_tool(() => {
     expect run_command("quarters {options}").exit_code == 2
     expect read_file("quarters") == quarters
     expect read_file("cloth.ppm") is none
+  })
+}
+
+test "the steps are saved as an SVG, but never over the cloth" with scenarios {
+  with_tool(() => {
+    expect run_command("quarters --size 8 --dip 2h").exit_code == 0
+    expect saved("steps.svg").starts_with("<svg ") and saved("steps.svg").contains("dip for 2h")
+
+    expect run_command("quarters --size 8 --cloth out --steps ./out")
+      == CommandResult { exit_code: 2, stderr: "indigo: the steps would be saved over the cloth\n" }
+    expect saved("out").starts_with("P6")
   })
 }

@@ -1,0 +1,116 @@
+// The folding steps, as an SVG sheet of panels.
+import markup
+import time
+import ./clamp { Shape }
+import ./geometry { Bounds, Point, point }
+import ./measures { size_text }
+import ./recipe { Recipe, Step }
+import ./sketch { View }
+import ./stack { Facet, Stack }
+
+const panels_across = 3
+const panel_width = 300
+const panel_height = 340
+const heading_height = 70
+
+const style: Html = embed "diagram.html"
+
+data Panel { title: Text, note: Text, drawing: Html }
+
+pub fn svg(plan: Recipe) -> Text {
+  var panels = plan.steps.map(step => folding_panel(step))
+  panels.push(blocks_panel("blocks on the front", plan.stack, plan.stack.layers, plan.clamp.front))
+  panels.push(
+    blocks_panel(
+      "blocks on the back, seen through",
+      plan.stack,
+      plan.stack.layers.reversed(),
+      plan.clamp.back,
+    )
+  )
+  panels.push(opened_panel(plan))
+
+  width = panels_across * panel_width + 20
+  height = heading_height + panels.size.ceil_div(panels_across) * panel_height
+  placed: List<Html> = List.filled_by(panels.size, at => place(panels[at], at))
+  sheet: Html = """
+    <svg xmlns="http://www.w3.org/2000/svg" width="{width}" height="{height}" viewBox="0 0 {width} {height}">
+    <title>Folding steps</title>
+    {style}<rect class="paper" width="{width}" height="{height}"/>
+    <text class="heading" x="20" y="36">Folding {size_text(plan.stack.cloth)} of cloth</text>
+    <path class="crease over" d="M560,31h44"/><text class="note" x="612" y="35">fold over</text>
+    <path class="crease under" d="M700,31h44"/><text class="note" x="752" y="35">fold under</text>
+    {placed}</svg>
+
+    """
+  sheet.xml()
+}
+
+// The inner `svg` crops blocks that reach far past the bundle.
+fn place(panel: Panel, at: Int) -> Html {
+  x = 20 + at % panels_across * panel_width
+  y = heading_height + at / panels_across * panel_height
+  """
+    <g transform="translate({x},{y})">
+    <text class="title" y="10">{at + 1}. {panel.title}</text>
+    <text class="note" y="28">{panel.note}</text>
+    <rect class="frame" y="38" width="{sketch.side}" height="{sketch.side}" rx="6"/>
+    <svg y="38" width="{sketch.side}" height="{sketch.side}">
+    {panel.drawing}</svg>
+    </g>
+
+    """
+}
+
+fn describe(stack: Stack) -> Text {
+  "{size_text(stack.bounds().extent())}, {stack.layers.size.with_noun("facet", "facets")}"
+}
+
+// Shows all of a step's creases, and which way its first flap goes.
+fn folding_panel(step: Step) -> Panel {
+  (first, layers) = (step.folds[0], step.before.layers[..])
+  flap = layers
+    .filter(facet => first.crease.has_ahead(facet.outline))
+    .map(facet => first.crease.clip(facet.outline))
+  grip = geometry.middle(flap.flat_map(part => part))
+  view = View.new(Bounds.around(step.before.bounds().corners() + [first.crease.mirror(grip)]))
+
+  facets: List<Html> = layers.map(facet => view.facet(facet))
+  creases: List<Html> = step.folds.map(fold => view.crease(fold, layers))
+  Panel {
+    title: step.words,
+    note: describe(step.before),
+    drawing: "{facets}{view.flap(flap)}{creases}{view.arrow(grip, first)}",
+  }
+}
+
+fn blocks_panel(title: Str, stack: Stack, layers: [Facet], shapes: [Shape]) -> Panel {
+  view = View.new(stack.bounds())
+  facets: List<Html> = layers.map(facet => view.facet(facet))
+  blocks: List<Html> = shapes.map(shape => view.block(shape))
+  Panel {
+    title: if shapes.is_empty() { "no {title}" } else { title },
+    note: describe(stack),
+    drawing: "{facets}{blocks}",
+  }
+}
+
+fn opened_panel(plan: Recipe) -> Panel {
+  view = View.new(Bounds { low: point(0, 0), high: plan.stack.cloth })
+  layers = plan.stack.layers[..]
+  facets: List<Html> = List.filled_by(layers.size, layer => {
+    depth = min(layer, layers.size - 1 - layer)
+    view.opened_facet(layers[layer], 0.9 - 1.7 * F64(depth) / F64(layers.size))
+  })
+
+  Panel {
+    title: "dip for {time_text(plan.dip)}, and open",
+    note: "paler facets lay nearer the stack's middle",
+    drawing: "{facets}",
+  }
+}
+
+// Writes 10m and 2h, and not 10m0s and 2h0m0s.
+fn time_text(dip: Duration) -> Text {
+  time.format_duration(dip).replace("m0s", "m").replace("h0m", "h")
+}

@@ -1,0 +1,80 @@
+// The parts of the drawings in the folding diagram.
+import markup
+import ./clamp { Shape }
+import ./geometry { Bounds, Point, point }
+import ./measures { tenths }
+import ./stack { Facet, Fold }
+
+// The width and height of a drawing, and the blank border inside that.
+pub const side = 280.0
+const border = 24.0
+
+// Scales and centers some millimeters to fit a drawing.
+pub type View { middle: Point, scale: F64 }
+
+pub fn View.new(shown: Bounds) -> View {
+  longest = max(shown.extent().x, shown.extent().y)
+  View { middle: geometry.midpoint(shown.low, shown.high), scale: (side - 2.0 * border) / longest }
+}
+
+fn View.pair(self, place: Point) -> Text {
+  at = (place - @middle) * @scale + point(side / 2.0, side / 2.0)
+  "{tenths(at.x)},{tenths(at.y)}"
+}
+
+fn View.outline(self, corners: [Point]) -> Text {
+  "M{corners.map(corner => @pair(corner)).join(" ")}Z"
+}
+
+fn View.disc(self, center: Point, radius: F64) -> Text {
+  (left, right) = (@pair(center - point(radius, 0)), @pair(center + point(radius, 0)))
+  size = tenths(radius * @scale)
+  "M{left}A{size},{size} 0 1 0 {right}A{size},{size} 0 1 0 {left}Z"
+}
+
+pub fn View.facet(self, facet: Facet) -> Html {
+  face = if facet.placement.is_face_up() { "up" } else { "down" }
+  "<path class='facet {face}' d='{@outline(facet.outline)}'/>\n"
+}
+
+// Draws a facet on the opened cloth, with `tint` from 0 for white to 1 for indigo.
+pub fn View.opened_facet(self, facet: Facet, tint: F64) -> Html {
+  outline = @outline(facet.outline_on_cloth())
+  "<path class='opened' fill-opacity='{tint.to_fixed(2)}' d='{outline}'/>\n"
+}
+
+// Tints the parts of the layers that are about to move.
+pub fn View.flap(self, parts: [List<Point>]) -> Html {
+  paths: List<Html> = parts.map(part => @plain(part))
+  "<g class='flap'>{paths}</g>\n"
+}
+
+fn View.plain(self, corners: [Point]) -> Html { "<path d='{@outline(corners)}'/>" }
+
+// Draws a crease as far as it runs through these layers, or nothing if it only cuts a later flap.
+pub fn View.crease(self, fold: Fold, layers: [Facet]) -> Html {
+  line = fold.crease
+  ends = layers
+    .flat_map(facet => line.clip(facet.outline))
+    .filter(corner => line.offset(corner).abs() <= geometry.tolerance)
+  from = ends.min_by(end => line.normal.cross(end)) else return ""
+  to = ends.max_by(end => line.normal.cross(end)) else return ""
+  "<path class='crease {fold.way.name}' d='M{@pair(from)} {@pair(to)}'/>\n"
+}
+
+// The arrow of a flap that goes under is dotted, as it's out of sight.
+pub fn View.arrow(self, from: Point, fold: Fold) -> Html {
+  to = fold.crease.mirror(from)
+  bend = geometry.midpoint(from, to) + point(to.y - from.y, from.x - to.x) * 0.25
+  "<path class='arrow {fold.way.name}' d='M{@pair(from)}Q{@pair(bend)} {@pair(to)}'/>\n"
+}
+
+pub fn View.block(self, shape: Shape) -> Html {
+  outline = match shape {
+    :circle(center, radius) => @disc(center, radius)
+    :ring(center, inner, outer) => @disc(center, outer) + @disc(center, inner)
+    :polygon(corners) => @outline(corners)
+  }
+
+  "<path class='block' d='{outline}'/>\n"
+}

@@ -41,10 +41,12 @@ pub fn Bundle.new(take stack: Stack, take clamp: Clamp) -> Bundle {
   Bundle { stack, clamp, edges, hinges }
 }
 
-// An outline runs clockwise on the cloth, so it does on the table if the facet is face up.
+// An outline runs clockwise on the cloth, so it does on the table if the facet is face up. Even
+// a side that's shorter than `tolerance` counts, or a tiny facet would be left open on that side.
 fn edges_of(facet: Facet) -> List<Edge> {
   geometry.sides(facet.outline).filter_map(((from, to)) => {
-    line = try Line.through(from, to)
+    along = try (to - from).normalize()
+    line = Line { origin: from, normal: geometry.point(along.y, -along.x) }
     Edge { from, to, line: if facet.placement.is_face_up() { line } else { line.opposite() } }
   })
 }

@@ -84,3 +84,17 @@ test "depth and open faces agree with a count of the spots at a place" (
   expect bundle.is_open_from(layer, :front, place) == (in_front == 0)
   expect bundle.is_open_from(layer, :back, place) == (behind == 0)
 }
+
+test "a tip that's barely folded over shields nothing beyond itself" {
+  // Two folds make a sharp corner at 0,0, and the third turns 0.002 mm of it.
+  bundle = bundle_of("""
+    cloth 100 100
+    fold over 100,0 across 0,0 100,100
+    fold over 100,100 across 0,0 20,100
+    fold over 0,0 onto 0,0.004
+    """)
+  expect bundle.stack.layers.any(facet => geometry.area(facet.outline) < 0.001)
+  for layer, facet in bundle.stack.layers {
+    if geometry.area(facet.outline) < 0.001 { expect not bundle.has_cloth(layer, point(3, -50)) }
+  }
+}

@@ -54,7 +54,8 @@ fn run(options: Options) {
   keep_apart(cloth_path, steps_path, "the steps would be saved over the cloth")
   io.save_or_print(steps_path, add => add(svg))
 
-  io.write_stdout(report.summary(plan.stack))
+  // The summary stays off standard output, where a picture may have gone.
+  io.print_error(report.summary(plan.stack))
   if options.facets { io.write_stdout(report.facet_table(plan.stack)) }
 }
 

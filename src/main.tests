@@ -8,8 +8,8 @@ fn with_tool(scene: fn()) {
 }
 
 test "the facets are listed from the front" with scenarios {
-  expected = """
-    200 x 100 mm of cloth folds to 100 x 50 mm, in 4 facets.
+  stderr = "200 x 100 mm of cloth folds to 100 x 50 mm, in 4 facets.\n"
+  stdout = """
     layer  on cloth  in bundle  face  turn  area
         1  50,75     50,25      down     0  5000
         2  150,75    50,25      up       0  5000
@@ -18,8 +18,8 @@ test "the facets are listed from the front" with scenarios {
 
     """
   with_tool(() => {
-    expect run_command("quarters --facets --size 8") == CommandResult { stdout: expected }
-    expect run_command("- --facets --size 8", input: quarters) == CommandResult { stdout: expected }
+    expect run_command("quarters --facets --size 8") == CommandResult { stdout, stderr }
+    expect run_command("- --facets --size 8", input: quarters) == CommandResult { stdout, stderr }
   })
 }
 

@@ -6,7 +6,7 @@ import ./stack { Stack }
 
 pub fn summary(stack: Stack) -> Text {
   facets = stack.layers.size.with_noun("facet", "facets")
-  "{size_text(stack.cloth)} of cloth folds to {size_text(stack.bounds().extent())}, in {facets}.\n"
+  "{size_text(stack.cloth)} of cloth folds to {size_text(stack.bounds().extent())}, in {facets}."
 }
 
 // Lists the facets from the front of the bundle to its back, each by the middle of its corners.

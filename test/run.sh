@@ -1,7 +1,30 @@
 #!/bin/sh
 # Runs the built program, $PROGRAM, in an empty folder.
 set -eu
+examples=$(dirname "$0")/../examples
 
-printf 'cloth 200 100\nfold over left\ndip 5m\n' > half
-"$PROGRAM" half > out
-echo '200 x 100 mm of cloth folds to 100 x 100 mm, in 2 facets.' | diff - out
+# Checks a PPM's header, and that it has three bytes for each pixel.
+expect_ppm() {
+  printf 'P6\n%s %s\n255\n' "$2" "$3" > header
+  head -n 3 "$1" | diff header -
+  test "$(wc -c < "$1")" -eq $(($(wc -c < header) + 3 * $2 * $3))
+}
+
+for recipe in "$examples"/*.txt; do
+  rm -f cloth.ppm steps.svg
+  "$PROGRAM" "$recipe" --size 300
+  test -s cloth.ppm
+  tail -n 1 steps.svg | grep -qx '</svg>'
+done
+
+# A recipe always makes the same picture, and nothing else gets into a pipe with it.
+"$PROGRAM" "$examples/snowflake.txt" 2> summary
+echo '693 x 600 mm of cloth folds to 115.5 x 100 mm, in 78 facets.' | diff - summary
+expect_ppm cloth.ppm 1200 1039
+"$PROGRAM" "$examples/snowflake.txt" --cloth /dev/stdout | cmp cloth.ppm -
+
+# Far more layers than real cloth would take.
+printf 'cloth 2000 1000\npleat 32 from left\npleat 32 from top\ndip 1h\n' > thick
+"$PROGRAM" thick --size 2000 --facets > facets
+expect_ppm cloth.ppm 2000 1000
+test "$(wc -l < facets)" -eq 1025

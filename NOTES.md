@@ -4,6 +4,9 @@
 - **What is "fully clamped"?** Here it's cloth that has a block in front of it and a block behind it.
   A block on one side only seals that face, and dye still comes in from the other.
 - **May a fold move only the top few layers?** Here it may not: a fold goes through the whole bundle.
+- **Is every inner spot paler than every outer one?** Here that holds for a layer as a whole, with
+  both faces clamped alike. An inner layer's open edge is dark, an outer layer that a block seals on
+  one side is pale, and the linen is a little uneven.
 
 ## Rules that must always hold
 1. Every point of my cloth belongs to exactly one facet, however I fold it.
@@ -12,3 +15,19 @@
 4. Dye gets in only where the folded, clamped bundle is open to the vat.
 5. Dipping for longer never makes a spot paler.
 6. Inner layers come out paler than outer ones.
+
+## Other rules
+- A crease that doesn't cross the bundle is a mistake. A block that misses it isn't.
+- An edge is closed if it's pinched, tucked inside another fold, or buried between layers or blocks
+  that reach more than 0.25 mm past it.
+- Cloth beside a pinch takes less dye, over a margin that's wider on the inner layers.
+- Cloth has no thickness when it's folded, and both sides of a layer take the same color.
+- A length is from 1 mm to 1 km, and a place is within 1 km. Places 0.001 mm apart count as one.
+- Pleats and triangles are at least 1 mm wide, and `triangles` leaves a last 1 mm or less unfolded.
+- `--size` is at most 65535. A picture needs about 60 bytes of memory for each pixel.
+- A pixel is judged by its middle, so a block that's narrower than a pixel may not stop the dye.
+- In `--facets`, layer 1 is the front, and places are the average of a facet's corners. `turn` is how
+  many degrees clockwise the cloth's top now points, and `area` is in square millimeters.
+- A polygon that crosses itself covers what an odd number of its loops enclose.
+- Existing pictures are replaced, but neither is saved over the recipe or over the other.
+- The one-line summary goes to standard error, so `--cloth /dev/stdout` can feed a pipe.

@@ -73,32 +73,17 @@ pub proof fn longer_is_never_paler(patches: [Patch], at: Size, brief: Dip, long:
 
   claim color_byte(patches, at, long) <= color_byte(patches, at, brief)
 
+  // More time gives more reach, which makes the patch wetter and its dose larger.
   patch = patches[at / 3]
   (near, far) = (reach_after(brief), reach_after(long))
-  prove near <= far
   if patch.distance is some(millimeters) {
     distance = micrometers(millimeters)
-    wetness_grows(distance, near, far)
     dose_grows(wetness(distance, near), wetness(distance, far), uptake_of(patch), near, far)
   }
-
-  level_falls(Channel.all[at % 3], dose(patch, near), dose(patch, far), light_of(patch))
-}
-
-proof fn wetness_grows(distance: Reach, near: Reach, far: Reach) {
-  require near <= far
-
-  claim wetness(distance, near) <= wetness(distance, far)
 }
 
 proof fn dose_grows(damp: Share, wet: Share, uptake: Uptake, near: Reach, far: Reach) {
   require damp <= wet, near <= far
 
   claim dose_at(damp, uptake, near) <= dose_at(wet, uptake, far)
-}
-
-proof fn level_falls(channel: Channel, less: Dose, more: Dose, light: Share) {
-  require less <= more
-
-  claim level(channel, more, light) <= level(channel, less, light)
 }

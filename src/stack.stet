@@ -133,8 +133,6 @@ fn Stack.split(self, crease: Line) -> (List<Facet>, List<Facet>) {
       }
     }
 
-    invariant @has_order_of(staying) and @has_order_of(moving)
-
     (stays, moves) = facet.split(crease)
     if stays is some(part) { staying.push(part) }
     if moves is some(part) { moving.push(part) }

@@ -5,8 +5,12 @@ import ./geometry { Point }
 
 // Returns smooth noise from -1 to 1, with bumps of this width and height. Each `kind` has its own.
 fn bumps(at: Point, width: F64, height: F64, kind: F64) -> F64 {
+  claim -1.0 <= result <= 1.0
+
   place = shading.vec2(F32(at.x / width + 37.3 * kind), F32(at.y / height + 17.7 * kind))
-  2.0 * F64(shading.noise(place)) - 1.0
+
+  // The noise is documented to be in this range, but has no claim that proofs could use.
+  (2.0 * F64(shading.noise(place)) - 1.0).max_ignoring_nan(-1).min_ignoring_nan(1)
 }
 
 // How much the threads hold dye back, across and down, where 1 is usual. Some threads wick better
@@ -23,7 +27,11 @@ pub fn mottle(spot: Point) -> F64 {
 }
 
 // Thick and thin threads, from -1 to 1.
-pub fn slub(spot: Point) -> F64 { 0.5 * (bumps(spot, 9, 0.6, 8) + bumps(spot, 0.6, 9, 9)) }
+pub fn slub(spot: Point) -> F64 {
+  claim -1.0 <= result <= 1.0
+
+  0.5 * (bumps(spot, 9, 0.6, 8) + bumps(spot, 0.6, 9, 9))
+}
 
 test "linen always holds dye back, anywhere on the largest cloth" (x: u32, y: u32) {
   spot = geometry.point(F64(x), F64(y)) * (1e6 / F64(u32.max_value()))

@@ -35,7 +35,13 @@ fn read_recipe(path: Path?) -> Recipe {
   recipe.read(text)
 }
 
+fn save_cloth(path: Path, ppm: [u8]) { io.save_or_print(path, add => add(ppm)) }
+
 fn run(options: Options) {
+  // What's saved is the file that picture.stet proves its rules of.
+  claim before save_cloth(_, saved) { last picture.ppm returned made and made == saved }
+  claim if succeeds { save_cloth returned _ }
+
   cloth_path: Path = if options.cloth is some(file) { file.path() } else { "cloth.ppm" }
   steps_path: Path = if options.steps is some(file) { file.path() } else { "steps.svg" }
   if options.recipe.path() is some(path) {
@@ -50,7 +56,7 @@ fn run(options: Options) {
   svg = diagram.svg(plan)
 
   // Two new files can only be compared once one of them exists.
-  io.save_or_print(cloth_path, add => add(ppm))
+  save_cloth(cloth_path, ppm)
   keep_apart(cloth_path, steps_path, "the steps would be saved over the cloth")
   io.save_or_print(steps_path, add => add(svg))
 

@@ -49,6 +49,37 @@ test "the cloth is saved as a PPM, and --dip replaces the recipe's time" with sc
   })
 }
 
+test "the saved cloth is bare linen just where the recipe's blocks held it" with scenarios {
+  recipe = """
+    cloth 320 200
+    fold over right
+    block both rectangle 40,0 120,80
+    block front rectangle 0,120 100%,100%
+    dip 1h
+    """
+  with_tool(() => {
+    expect run_command("- --size 8", input: recipe).exit_code == 0
+    file = saved("cloth.ppm")
+    pixels = file.strip_prefix("P6\n8 5\n255\n") else panic("the header is wrong")
+    expect pixels.chunks(3 * 8).map(row => row.chunks(3).map(color => mark(color)).join("")) == [
+      "#..##..#",
+      "#..##..#",
+      "########",
+      "########",
+      "########",
+    ]
+  })
+}
+
+// Returns a dot for off-white, and # for deep blue.
+fn mark(color: [u8]) -> Text {
+  match color {
+    [226..=243, 222..=239, 212..=228] => "."
+    [0..=20, 11..=40, 41..=80] => "#"
+    else => "?"
+  }
+}
+
 test "a bad option exits with 2, and nothing is saved" with scenarios {
   options = each("--size 0", "--dip=-1m", "--cloth ./quarters", "--steps quarters")
   with_tool(() => {

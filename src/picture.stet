@@ -1,20 +1,46 @@
-// The opened cloth, as a picture.
+// The opened cloth, as a picture, and the rules that its file keeps.
 import ./exposure { Bundle }
 import ./grid { Grid }
+import ./linen
 import ./shade { Dip }
 import ./soaking
 
 // Returns the red, green and blue of each pixel, row by row.
-pub fn dyed(bundle: Bundle, grid: Grid, dip: Dip) -> List<u8> {
+fn dyed(bundle: Bundle, grid: Grid, dip: Dip) -> List<u8> {
   shade.colors(soaking.patches(bundle, grid), dip)
+}
+
+pub fn ppm(bundle: Bundle, grid: Grid, dip: Dip) -> List<u8> {
+  claim result.size == header(grid).size + 3 * grid.count()
+  claim result == header(grid) + dyed(bundle, grid, dip)
+
+  concat(["P6\n{grid.columns} {grid.rows}\n255\n", dyed(bundle, grid, dip)])
+}
+
+spec fn header(grid: Grid) -> [u8] {
+  "P6\n" + signed_decimal(grid.columns) + " " + signed_decimal(grid.rows) + "\n255\n"
+}
+
+// Reads a file as a viewer would. Sample `at` is the red, green or blue of pixel `at / 3`.
+spec fn sample(file: [u8], grid: Grid, at: Int) -> Int {
+  require 0 <= at < file.size - header(grid).size
+
+  file[header(grid).size + at]
+}
+
+// What a sample is on linen that's never been dipped: off-white, and dimmer where threads are thin.
+spec fn bare_linen(grid: Grid, at: Size) -> Int {
+  claim [226, 222, 212][at % 3] <= result <= [243, 239, 228][at % 3]
+
+  [243, 239, 228][at % 3] * shade.light_of(F32(linen.slub(grid.spot(at / 3)))) / 1024
 }
 
 // Dipping for longer never raises the red, green or blue of any pixel.
 pub proof fn longer_is_never_paler(bundle: Bundle, grid: Grid, brief: Dip, long: Dip) {
   require brief <= long
 
-  claim if dyed(bundle, grid, brief) returns first and dyed(bundle, grid, long) returns second {
-    every at in 0..3 * grid.count() { second[at] <= first[at] }
+  claim if ppm(bundle, grid, brief) returns first and ppm(bundle, grid, long) returns second {
+    every at in 0..3 * grid.count() { sample(second, grid, at) <= sample(first, grid, at) }
   }
 
   patches = soaking.patches(bundle, grid)
@@ -25,15 +51,13 @@ pub proof fn longer_is_never_paler(bundle: Bundle, grid: Grid, brief: Dip, long:
   }
 }
 
-// However long the dip, a fully clamped pixel has the color that it had before it.
+// However long the dip, a fully clamped pixel is bare linen. After no dip, every pixel is.
 pub proof fn clamped_stays_undyed(bundle: Bundle, grid: Grid, dip: Dip) {
-  claim if dyed(bundle, grid, 0s) returns before and dyed(bundle, grid, dip) returns after {
+  claim if ppm(bundle, grid, dip) returns file {
     every at in 0..3 * grid.count() {
-      if soaking.is_fully_clamped(bundle, grid.spot(at / 3)) { after[at] == before[at] }
+      if dip == 0s or soaking.is_fully_clamped(bundle, grid.spot(at / 3)) {
+        sample(file, grid, at) == bare_linen(grid, at)
+      }
     }
   }
-}
-
-pub fn ppm(bundle: Bundle, grid: Grid, dip: Dip) -> List<u8> {
-  concat(["P6\n{grid.columns} {grid.rows}\n255\n", dyed(bundle, grid, dip)])
 }

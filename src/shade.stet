@@ -9,7 +9,7 @@ type Reach = Int where 0 <= it <= 1 << 30
 
 // From none of something to all of it.
 const whole = 1024
-type Share = Int where 0 <= it <= whole
+pub type Share = Int where 0 <= it <= whole
 
 type Uptake = Int where 0 <= it <= 2 * whole
 type Dose = Int where 0 <= it <= 1 << 31
@@ -52,7 +52,11 @@ fn level(channel: Channel, dose: Dose, light: Share) -> u8 {
   u8((channel.deepest + left) * light / whole)
 }
 
-fn light_of(patch: Patch) -> Share { (990.0 + 34.0 * F64(patch.slub)).to_int_clamped(0, whole) }
+pub fn light_of(slub: F32) -> Share {
+  claim if slub >= -1.0 { result >= 955 }
+
+  (990.0 + 34.0 * F64(slub)).to_int_clamped(0, whole)
+}
 
 // Returns the red, green and blue of each patch in turn.
 pub fn colors(patches: [Patch], dip: Dip) -> List<u8> {
@@ -65,7 +69,8 @@ pub fn colors(patches: [Patch], dip: Dip) -> List<u8> {
 pub fn color_byte(patches: [Patch], at: Size, dip: Dip) -> u8 {
   require at < 3 * patches.size
 
-  level(Channel.all[at % 3], dose(patches[at / 3], reach_after(dip)), light_of(patches[at / 3]))
+  patch = patches[at / 3]
+  level(Channel.all[at % 3], dose(patch, reach_after(dip)), light_of(patch.slub))
 }
 
 pub proof fn longer_is_never_paler(patches: [Patch], at: Size, brief: Dip, long: Dip) {

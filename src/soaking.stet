@@ -47,6 +47,8 @@ pub fn patches(bundle: Bundle, grid: Grid) -> List<Patch> {
     if is_fully_clamped(bundle, grid.spot(pixel)) { patch.distance is none }
   }
 
+  claim every pixel, patch in result { identical(patch.slub, F32(linen.slub(grid.spot(pixel)))) }
+
   surveys = parallel.filled_by(grid.count(), pixel => survey(bundle, grid, grid.spot(pixel)))
   sites = surveys.map(found => found.site)
   var sources = edge_sources(bundle, grid)

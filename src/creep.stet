@@ -16,8 +16,61 @@ pub data Site {
 // Dye is at a pixel, after going some distance.
 pub data Arrival { pixel: u32, distance: F64 }
 
+// How far a step into this pixel counts, if it goes so many pixels right and down.
+pub fn Site.stride(self, right: Int, down: Int) -> F64 {
+  (x, y) = (F64(@across) * F64(right), F64(@down) * F64(down))
+  (x * x + y * y).sqrt()
+}
+
+// Whether dye gets from one arrival to the next by a step along the cloth, or through to a layer
+// that it touches.
+pub spec fn is_step(grid: Grid, sites: [Site], from: Arrival, to: Arrival) -> Bool {
+  (start, end) = (Int(from.pixel), Int(to.pixel))
+  if start >= sites.size or end >= sites.size { return false }
+
+  right = end % grid.columns - start % grid.columns
+  down = end / grid.columns - start / grid.columns
+  is_along = right.abs() <= 1
+    and down.abs() <= 1
+    and identical(to.distance, from.distance + sites[end].stride(right, down))
+  is_through = (sites[start].in_front == to.pixel or sites[start].behind == to.pixel)
+    and identical(to.distance, from.distance + 2.5)
+  is_along or is_through
+}
+
+// Whether dye can make this arrival in at most so many steps from a source, with no pinched cloth
+// on its way.
+spec fn has_way_in(grid: Grid, sites: [Site], sources: [Arrival], to: Arrival, steps: Int) -> Bool {
+  if to.pixel >= sites.size or sites[to.pixel].is_pinched { return false }
+  if any source in sources { identical(source, to) } { return true }
+  steps > 0 and any from: Arrival {
+    is_step(grid, sites, from, to) and has_way_in(grid, sites, sources, from, steps - 1)
+  }
+}
+
+spec data Steps { count: Int }
+
+// The same, in any number of steps.
+pub spec fn has_way(grid: Grid, sites: [Site], sources: [Arrival], to: Arrival) -> Bool {
+  opaque
+  any steps: Steps {
+    steps.count >= 0 and has_way_in(grid, sites, sources, to, steps.count)
+  }
+}
+
 // The distances that are known so far, and the arrivals that the dye has yet to go on from.
 type Search { distances: List<F64?>, waiting: Heap<Arrival> }
+
+spec fn Search.is_sound(self, grid: Grid, sites: [Site], sources: [Arrival]) -> Bool {
+  @distances.size == sites.size
+    and sites.size == grid.count()
+    and (every arrival in @waiting.items() { has_way(grid, sites, sources, arrival) })
+    and every pixel, known in @distances {
+      if known is some(distance) {
+        has_way(grid, sites, sources, Arrival { pixel: u32(pixel), distance })
+      }
+    }
+}
 
 fn is_sooner(a: Arrival, b: Arrival) -> Bool { a.distance < b.distance }
 
@@ -31,29 +84,69 @@ pub fn distances(grid: Grid, sites: [Site], sources: [Arrival]) -> List<F64?> {
     if site.is_pinched { result[pixel] is none }
   }
 
+  // Each distance is the length of an unpinched way from a source.
+  claim every pixel, known in result {
+    if known is some(distance) {
+      has_way(grid, sites, sources, Arrival { pixel: u32(pixel), distance })
+    }
+  }
+
   var search = Search { distances: List.filled(sites.size, none), waiting: Heap() }
-  for source in sources { search.offer(sites, source.pixel, source.distance) }
+  for source in sources {
+    invariant search.is_sound(grid, sites, sources)
+
+    proof way_starts(grid, sites, sources, source)
+    search.offer(sites, source.pixel, source.distance)
+  }
+
   while search.waiting.pop(is_sooner) is some(arrival) {
-    if search.distances[arrival.pixel] == arrival.distance { search.go_on(grid, sites, arrival) }
+    invariant search.is_sound(grid, sites, sources)
+
+    if search.distances[arrival.pixel] == arrival.distance {
+      search.go_on(grid, sites, proof_only(sources), arrival)
+    }
   }
 
   search.distances
 }
 
-fn Search.go_on(edit self, grid: Grid, sites: [Site], from: Arrival) {
+fn Search.go_on(
+  edit self,
+  grid: Grid,
+  sites: [Site],
+  sources: ProofOnly<List<Arrival>>,
+  from: Arrival,
+) {
+  proved require @is_sound(grid, sites, sources), has_way(grid, sites, sources, from)
+
+  claim @is_sound(grid, sites, sources)
+
   (column, row) = (Int(from.pixel) % grid.columns, Int(from.pixel) / grid.columns)
   for y in max(row - 1, 0)..min(row + 2, grid.rows) {
+    invariant @is_sound(grid, sites, sources)
+
     for x in max(column - 1, 0)..min(column + 2, grid.columns) {
+      invariant @is_sound(grid, sites, sources)
+
       pixel = y * grid.columns + x
-      across = F64(sites[pixel].across) * F64(x - column)
-      down = F64(sites[pixel].down) * F64(y - row)
-      @offer(sites, pixel, from.distance + (across * across + down * down).sqrt())
+      distance = from.distance + sites[pixel].stride(x - column, y - row)
+      prove pixel % grid.columns == x and pixel / grid.columns == y
+      proof way_goes_on(grid, sites, sources, from, Arrival { pixel: u32(pixel), distance })
+      @offer(sites, pixel, distance)
     }
   }
 
   site = sites[from.pixel]
-  if site.in_front is some(pixel) { @offer(sites, pixel, from.distance + through_layer) }
-  if site.behind is some(pixel) { @offer(sites, pixel, from.distance + through_layer) }
+  distance = from.distance + through_layer
+  if site.in_front is some(pixel) {
+    proof way_goes_on(grid, sites, sources, from, Arrival { pixel, distance })
+    @offer(sites, pixel, distance)
+  }
+
+  if site.behind is some(pixel) {
+    proof way_goes_on(grid, sites, sources, from, Arrival { pixel, distance })
+    @offer(sites, pixel, distance)
+  }
 }
 
 fn Search.offer(edit self, sites: [Site], pixel: Int, distance: F64) {
@@ -61,4 +154,40 @@ fn Search.offer(edit self, sites: [Site], pixel: Int, distance: F64) {
   if @distances[pixel] is some(known) and known <= distance { return }
   @distances[pixel] = distance
   @waiting.push(Arrival { pixel: u32(pixel), distance }, is_sooner)
+}
+
+proof fn way_starts(grid: Grid, sites: [Site], sources: [Arrival], to: Arrival) {
+  require any source in sources { identical(source, to) }
+
+  claim if to.pixel < sites.size and not sites[to.pixel].is_pinched {
+    has_way(grid, sites, sources, to)
+  }
+
+  if to.pixel < sites.size and not sites[to.pixel].is_pinched {
+    way_found(grid, sites, sources, to, Steps { count: 0 })
+  }
+}
+
+proof fn way_goes_on(grid: Grid, sites: [Site], sources: [Arrival], from: Arrival, to: Arrival) {
+  require has_way(grid, sites, sources, from)
+
+  claim if is_step(grid, sites, from, to) and not sites[to.pixel].is_pinched {
+    has_way(grid, sites, sources, to)
+  }
+
+  if is_step(grid, sites, from, to) and not sites[to.pixel].is_pinched {
+    prove every steps: Steps {
+      if steps.count >= 0 and has_way_in(grid, sites, sources, from, steps.count) {
+        has_way(grid, sites, sources, to)
+      }
+    } by {
+      way_found(grid, sites, sources, to, Steps { count: steps.count + 1 })
+    }
+  }
+}
+
+proof fn way_found(grid: Grid, sites: [Site], sources: [Arrival], to: Arrival, steps: Steps) {
+  require steps.count >= 0, has_way_in(grid, sites, sources, to, steps.count)
+
+  claim has_way(grid, sites, sources, to)
 }

@@ -14,6 +14,9 @@ pub type Depth = Int where 0 <= it <= deepest
 // A side of a facet, on the table. Its line faces away from the facet.
 data Edge { from: Point, to: Point, line: Line }
 
+// Returns the place that's `share` of the way along.
+fn Edge.at(self, share: F64) -> Point { @from + (@to - @from) * share }
+
 // An edge where the cloth turns from one layer into another, around those between them.
 data Hinge { edge: Edge, back: Size, front: Size }
 
@@ -60,6 +63,16 @@ fn Bundle.has_cloth(self, layer: Int, place: Point) -> Bool {
 pub fn Bundle.touching(self, layer: Size, face: Face, place: Point) -> Size? {
   require layer < @edges.size
 
+  // It has cloth there, and no layer between the two does.
+  claim if result is some(other) {
+    other < @edges.size
+      and (if face == :front { other > layer } else { other < layer })
+      and @has_cloth(other, place)
+      and every between in min(layer, other) + 1..max(layer, other) {
+        not @has_cloth(between, place)
+      }
+  }
+
   match face {
     :front => for other in layer + 1..@edges.size {
       if @has_cloth(other, place) { return other }
@@ -102,17 +115,49 @@ pub fn Bundle.depth(self, layer: Size, place: Point) -> Depth {
 // A spot of the cloth where dye gets in through an edge.
 pub data Inlet { spot: Point, depth: Depth }
 
-// Returns spots along a layer's open edges, at most `spacing` apart. An edge is closed where it's
-// pinched, buried between layers or blocks that reach past it, or tucked inside another fold.
+// An edge is closed where it's pinched, buried between layers or blocks that reach past it, or
+// tucked inside another fold.
+spec fn Bundle.is_edge_open(self, layer: Size, edge: Edge, place: Point) -> Bool {
+  not @clamp.pinches(place)
+    and @is_open(layer, place + edge.line.normal * 0.25)
+    and every hinge in @hinges {
+      if hinge.back < layer < hinge.front {
+        not geometry.distance_to_segment(place, hinge.edge.from, hinge.edge.to) <= 0.25
+      }
+    }
+}
+
+// Whether a spot is just inside one of a layer's edges, where that's open.
+pub spec fn Bundle.is_at_open_edge(self, layer: Size, spot: Point) -> Bool {
+  opaque
+  layer < @edges.size and any edge in @edges[layer] {
+    any share: F64 {
+      place = edge.at(share)
+      inside = place - edge.line.normal * tolerance
+      0.0 <= share <= 1.0
+        and @is_edge_open(layer, edge, place)
+        and identical(spot, @stack.layers[layer].placement.to_cloth(inside))
+    }
+  }
+}
+
+// Returns spots along a layer's open edges, at most `spacing` apart.
 pub fn Bundle.inlets(self, layer: Size, spacing: F64) -> List<Inlet> {
+  claim every inlet in result { @is_at_open_edge(layer, inlet.spot) }
+
   wrappers = @hinges.filter(hinge => hinge.back < layer < hinge.front).map(hinge => hinge.edge)
   placement = @stack.layers[layer].placement
   var inlets = List<Inlet>()
   for edge in @edges[layer] {
-    along = edge.to - edge.from
-    count = (along.length() / spacing).ceil().to_int() else panic("an edge has a finite length")
+    invariant every inlet in inlets { @is_at_open_edge(layer, inlet.spot) }
+
+    length = (edge.to - edge.from).length()
+    count = (length / spacing).ceil().to_int(0, 1 << 48) else panic("an edge has a finite length")
     for at in 0..count {
-      place = edge.from + along * ((F64(at) + 0.5) / F64(count))
+      invariant every inlet in inlets { @is_at_open_edge(layer, inlet.spot) }
+
+      share = middle_of_part(at, count)
+      place = edge.at(share)
       if @clamp.pinches(place) { continue }
       if wrappers.any(fold => geometry.distance_to_segment(place, fold.from, fold.to) <= flush) {
         continue
@@ -120,10 +165,31 @@ pub fn Bundle.inlets(self, layer: Size, spacing: F64) -> List<Inlet> {
 
       if @is_open(layer, place + edge.line.normal * flush) {
         spot = placement.to_cloth(place - edge.line.normal * tolerance)
+        proof open_edge_found(self, layer, edge, share, spot)
         inlets.push(Inlet { spot, depth: @depth(layer, place) })
       }
     }
   }
 
   inlets
+}
+
+// Returns how far along a whole the middle of one of its equal parts is.
+fn middle_of_part(part: Size, count: Size) -> F64 {
+  require part < count <= 1 << 48
+
+  claim 0.0 <= result <= 1.0
+
+  (F64(part) + 0.5) / F64(count)
+}
+
+proof fn open_edge_found(bundle: Bundle, layer: Size, edge: Edge, share: F64, spot: Point) {
+  require layer < bundle.edges.size, any own in bundle.edges[layer] { identical(own, edge) }
+  require 0.0 <= share <= 1.0, bundle.is_edge_open(layer, edge, edge.at(share))
+  require identical(
+    spot,
+    bundle.stack.layers[layer].placement.to_cloth(edge.at(share) - edge.line.normal * tolerance),
+  )
+
+  claim bundle.is_at_open_edge(layer, spot)
 }

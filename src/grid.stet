@@ -18,8 +18,15 @@ pub fn Grid.new(cloth: Point, size: Span) -> Grid {
 
 pub fn Grid.count(self) -> Size { @columns * @rows }
 
+// Whether the cloth has a size that a recipe can give it.
+pub spec fn Grid.has_real_cloth(self) -> Bool { 1.0 <= @cloth.x <= 1e6 and 1.0 <= @cloth.y <= 1e6 }
+
 // The width and height of a pixel, in millimeters.
-pub fn Grid.pitch(self) -> Point { point(@cloth.x / F64(@columns), @cloth.y / F64(@rows)) }
+pub fn Grid.pitch(self) -> Point {
+  claim if @has_real_cloth() { 1e-5 <= result.x <= 2e6 and 1e-5 <= result.y <= 2e6 }
+
+  point(@cloth.x / F64(@columns), @cloth.y / F64(@rows))
+}
 
 // Returns the spot at the middle of a pixel.
 pub fn Grid.spot(self, pixel: Int) -> Point {

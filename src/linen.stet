@@ -16,9 +16,15 @@ fn bumps(at: Point, width: F64, height: F64, kind: F64) -> F64 {
 // How much the threads hold dye back, across and down, where 1 is usual. Some threads wick better
 // than their neighbors, which frays the dye's edge along the weave.
 pub fn drag(spot: Point) -> Point {
+  claim 0.32 <= result.x <= 1.63 and 0.32 <= result.y <= 1.63
+
   blotch = 0.85 + 0.25 * bumps(spot, 23, 23, 1) + 0.1 * bumps(spot, 6, 6, 2)
-  geometry.point(1.0 + 0.35 * bumps(spot, 14, 0.9, 3), 1.0 + 0.35 * bumps(spot, 0.9, 14, 4))
-    * blotch
+  across = 1.0 + 0.35 * bumps(spot, 14, 0.9, 3)
+  down = 1.0 + 0.35 * bumps(spot, 0.9, 14, 4)
+
+  // With these ranges the proof is quick.
+  prove 0.499 <= blotch <= 1.201 and 0.649 <= across <= 1.351 and 0.649 <= down <= 1.351
+  geometry.point(across * blotch, down * blotch)
 }
 
 // Cloudy patches, from -1 to 1, where the cloth takes up more dye or less.

@@ -61,3 +61,18 @@ pub proof fn clamped_stays_undyed(bundle: Bundle, grid: Grid, dip: Dip) {
     }
   }
 }
+
+// A pixel that isn't bare linen has an unpinched way back to an open face or edge, which is short
+// enough for the dye to have come in the time.
+pub proof fn dye_comes_from_the_vat(bundle: Bundle, grid: Grid, dip: Dip) {
+  claim if ppm(bundle, grid, dip) returns file {
+    every at in 0..3 * grid.count() {
+      if sample(file, grid, at) != bare_linen(grid, at) {
+        any distance: F64 {
+          soaking.has_way_from_vat(bundle, grid, u32(at / 3), distance)
+            and shade.is_in_reach(distance, dip)
+        }
+      }
+    }
+  }
+}

@@ -25,6 +25,12 @@ table Channel | bare: Int | deepest: Int | half_dose: Int {
 // Dye creeps as the square root of time: about 25 mm in ten minutes.
 fn reach_after(dip: Dip) -> Reach { dip.micros().isqrt() }
 
+// Whether dye creeps this many millimeters in a dip: one in a second, and twice as far in four.
+pub spec fn is_in_reach(distance: F64, dip: Dip) -> Bool {
+  opaque
+  micrometers(distance) * micrometers(distance) < dip.micros()
+}
+
 // This is all at an open surface, and falls to nothing at the farthest that the dye has reached.
 fn wetness(distance: Reach, reach: Reach) -> Share {
   if distance >= reach { 0 } else { whole - distance * whole / reach }
@@ -68,6 +74,11 @@ pub fn colors(patches: [Patch], dip: Dip) -> List<u8> {
 
 pub fn color_byte(patches: [Patch], at: Size, dip: Dip) -> u8 {
   require at < 3 * patches.size
+
+  // Beyond the dye's reach, the linen is bare.
+  claim if not (patches[at / 3].distance is some(distance) and is_in_reach(distance, dip)) {
+    result == [243, 239, 228][at % 3] * light_of(patches[at / 3].slub) / 1024
+  }
 
   patch = patches[at / 3]
   level(Channel.all[at % 3], dose(patch, reach_after(dip)), light_of(patch.slub))

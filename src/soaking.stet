@@ -1,5 +1,6 @@
 // Works out how each pixel of the cloth takes dye. Nothing here knows how long the dip is.
 import parallel
+import ./clamp { Face }
 import ./creep { Arrival, Site }
 import ./exposure { Bundle, Depth }
 import ./geometry { Point }
@@ -40,11 +41,54 @@ pub spec fn is_fully_clamped(bundle: Bundle, spot: Point) -> Bool {
   }
 }
 
+// Whether a spot ends up with neither a block nor a layer over it, on one side or the other.
+pub spec fn is_on_open_face(bundle: Bundle, spot: Point) -> Bool {
+  layer = bundle.stack.layer_of(spot)
+  place = bundle.stack.layers[layer].placement.to_table(spot)
+  bundle.is_open_from(layer, :front, place) or bundle.is_open_from(layer, :back, place)
+}
+
+// Whether dye comes straight from the vat, to a pixel that's on an open face or has an open edge.
+spec fn is_from_vat(bundle: Bundle, grid: Grid, source: Arrival) -> Bool {
+  source.distance >= 0.0
+    and (is_on_open_face(bundle, grid.spot(source.pixel)) or any layer: Size, spot: Point {
+      bundle.is_at_open_edge(layer, spot) and grid.pixel(spot) == source.pixel
+    })
+}
+
+// Whether a site is pinched just if its spot is, leads through to the layers that touch that spot,
+// and counts a step as at least 0.3 of its length.
+spec fn is_true_to(bundle: Bundle, grid: Grid, spot: Point, site: Site) -> Bool {
+  Position { layer, place } = locate(bundle, spot)
+  site.is_pinched == is_fully_clamped(bundle, spot)
+    and site.in_front == touching_pixel(bundle, grid, layer, :front, place)
+    and site.behind == touching_pixel(bundle, grid, layer, :back, place)
+    and if grid.has_real_cloth() {
+      F64(site.across) >= 0.3 * grid.pitch().x and F64(site.down) >= 0.3 * grid.pitch().y
+    }
+}
+
+// Whether an unpinched way of this length leads from an open face or edge to a pixel.
+pub spec fn has_way_from_vat(bundle: Bundle, grid: Grid, pixel: u32, distance: F64) -> Bool {
+  opaque
+  any sites: List<Site>, sources: List<Arrival> {
+    sites.size == grid.count()
+      and (every at, site in sites { is_true_to(bundle, grid, grid.spot(at), site) })
+      and (every source in sources { is_from_vat(bundle, grid, source) })
+      and creep.has_way(grid, sites, sources, Arrival { pixel, distance })
+  }
+}
+
 pub fn patches(bundle: Bundle, grid: Grid) -> List<Patch> {
   // No dye gets to fully clamped cloth.
   claim result.size == grid.count()
   claim every pixel, patch in result {
     if is_fully_clamped(bundle, grid.spot(pixel)) { patch.distance is none }
+  }
+
+  // Dye gets in only where the bundle is open.
+  claim every pixel, patch in result {
+    if patch.distance is some(distance) { has_way_from_vat(bundle, grid, u32(pixel), distance) }
   }
 
   claim every pixel, patch in result { identical(patch.slub, F32(linen.slub(grid.spot(pixel)))) }
@@ -53,10 +97,13 @@ pub fn patches(bundle: Bundle, grid: Grid) -> List<Patch> {
   sites = surveys.map(found => found.site)
   var sources = edge_sources(bundle, grid)
   for pixel, found in surveys {
+    invariant every source in sources { is_from_vat(bundle, grid, source) }
+
     if found.is_open { sources.push(Arrival { pixel: u32(pixel), distance: 0 }) }
   }
 
   distances = creep.distances(grid, sites, sources)
+  proof ways_are_from_vat(bundle, grid, sites, sources)
   parallel.filled_by(grid.count(), pixel => Patch {
     distance: distances[pixel],
     uptake: surveys[pixel].uptake,
@@ -67,18 +114,18 @@ pub fn patches(bundle: Bundle, grid: Grid) -> List<Patch> {
 data Survey { site: Site, is_open: Bool, uptake: F32 }
 
 fn survey(bundle: Bundle, grid: Grid, spot: Point) -> Survey {
-  claim result.site.is_pinched == is_fully_clamped(bundle, spot)
+  claim is_true_to(bundle, grid, spot, result.site)
+  claim result.is_open == is_on_open_face(bundle, spot)
 
   Position { layer, place } = locate(bundle, spot)
   tight = tightness(bundle.depth(layer, place))
-  drag = linen.drag(spot) * (1.0 + tight_drag * tight)
+  drag = drag_at(spot, tight)
   site = Site {
     is_pinched: bundle.clamp.pinches(place),
-    across: F32(grid.pitch().x * drag.x),
-    down: F32(grid.pitch().y * drag.y),
-    in_front: bundle.touching(layer, :front, place)
-      .map(other => pixel_at(bundle, grid, other, place)),
-    behind: bundle.touching(layer, :back, place).map(other => pixel_at(bundle, grid, other, place)),
+    across: step_length(grid.pitch().x, drag.x),
+    down: step_length(grid.pitch().y, drag.y),
+    in_front: touching_pixel(bundle, grid, layer, :front, place),
+    behind: touching_pixel(bundle, grid, layer, :back, place),
   }
 
   gap = max(bundle.clamp.gap(:front, place), bundle.clamp.gap(:back, place))
@@ -88,14 +135,37 @@ fn survey(bundle: Bundle, grid: Grid, spot: Point) -> Survey {
   Survey { site, is_open: bundle.is_open(layer, place), uptake: F32(uptake) }
 }
 
-fn pixel_at(bundle: Bundle, grid: Grid, layer: Size, place: Point) -> u32 {
-  grid.pixel(bundle.stack.layers[layer].placement.to_cloth(place))
+// How much the cloth holds dye back, across and down, where it's packed this tightly.
+fn drag_at(spot: Point, tight: F64) -> Point {
+  proved require 0.0 <= tight <= 1.0
+
+  claim 0.31 <= result.x <= 2.04 and 0.31 <= result.y <= 2.04
+
+  linen.drag(spot) * (1.0 + tight_drag * tight)
+}
+
+fn step_length(pitch: F64, drag: F64) -> F32 {
+  claim if 1e-5 <= pitch <= 2e6 and 0.31 <= drag <= 2.04 { F64(result) >= 0.3 * pitch }
+
+  F32(pitch * drag)
+}
+
+// Returns the pixel that touches a layer at a place, on the side toward `face`.
+fn touching_pixel(bundle: Bundle, grid: Grid, layer: Size, face: Face, place: Point) -> u32? {
+  other = try bundle.touching(layer, face, place)
+  grid.pixel(bundle.stack.layers[other].placement.to_cloth(place))
 }
 
 // This is 0 on the faces of the bundle, and rises toward 1 inside it.
-fn tightness(depth: Depth) -> F64 { F64(depth) / (F64(depth) + 8.0) }
+fn tightness(depth: Depth) -> F64 {
+  claim 0.0 <= result <= 1.0
+
+  F64(depth) / (F64(depth) + 8.0)
+}
 
 fn edge_sources(bundle: Bundle, grid: Grid) -> List<Arrival> {
+  claim every source in result { is_from_vat(bundle, grid, source) }
+
   // Half a pixel apart, inlets leave no gaps along an edge.
   spacing = max(grid.pitch().x, grid.pitch().y) / 2.0
   parallel
@@ -104,4 +174,16 @@ fn edge_sources(bundle: Bundle, grid: Grid) -> List<Arrival> {
       pixel: grid.pixel(inlet.spot),
       distance: tight_entry * tightness(inlet.depth),
     }))
+}
+
+proof fn ways_are_from_vat(bundle: Bundle, grid: Grid, sites: List<Site>, sources: List<Arrival>) {
+  require sites.size == grid.count(), sources.size <= 1 << 48
+  require every at, site in sites { is_true_to(bundle, grid, grid.spot(at), site) }
+  require every source in sources { is_from_vat(bundle, grid, source) }
+
+  claim every to: Arrival {
+    if creep.has_way(grid, sites, sources, to) {
+      has_way_from_vat(bundle, grid, to.pixel, to.distance)
+    }
+  }
 }

@@ -72,11 +72,23 @@ spec fn Search.is_sound(self, grid: Grid, sites: [Site], sources: [Arrival]) -> 
     }
 }
 
+// Whether each of these sources is pinched, or has dye by its own distance at the latest.
+pub spec fn has_reached(distances: [F64?], sites: [Site], sources: [Arrival]) -> Bool {
+  every source in sources {
+    if sites.get(source.pixel) is some(site) and not site.is_pinched {
+      source.pixel < distances.size
+        and distances[source.pixel] is some(distance)
+        and distance <= source.distance
+    }
+  }
+}
+
 fn is_sooner(a: Arrival, b: Arrival) -> Bool { a.distance < b.distance }
 
 // Returns each pixel's distance from the sources, or none if the dye never gets there.
 pub fn distances(grid: Grid, sites: [Site], sources: [Arrival]) -> List<F64?> {
   require sites.size == grid.count()
+  proved require every source in sources { source.distance >= 0.0 }
 
   // Dye never enters pinched cloth.
   claim result.size == sites.size
@@ -91,9 +103,16 @@ pub fn distances(grid: Grid, sites: [Site], sources: [Arrival]) -> List<F64?> {
     }
   }
 
+  // Dye does get in at every source that isn't pinched.
+  claim has_reached(result, sites, sources)
+
   var search = Search { distances: List.filled(sites.size, none), waiting: Heap() }
-  for source in sources {
+  for at, source in sources {
     invariant search.is_sound(grid, sites, sources)
+    invariant has_reached(search.distances, sites, sources[..at])
+    invariant every known in search.distances {
+      if known is some(distance) { distance >= 0.0 }
+    }
 
     proof way_starts(grid, sites, sources, source)
     search.offer(sites, source.pixel, source.distance)
@@ -101,6 +120,7 @@ pub fn distances(grid: Grid, sites: [Site], sources: [Arrival]) -> List<F64?> {
 
   while search.waiting.pop(is_sooner) is some(arrival) {
     invariant search.is_sound(grid, sites, sources)
+    invariant has_reached(search.distances, sites, sources)
 
     if search.distances[arrival.pixel] == arrival.distance {
       search.go_on(grid, sites, proof_only(sources), arrival)
@@ -118,15 +138,16 @@ fn Search.go_on(
   from: Arrival,
 ) {
   proved require @is_sound(grid, sites, sources), has_way(grid, sites, sources, from)
+  proved require has_reached(@distances, sites, sources)
 
-  claim @is_sound(grid, sites, sources)
+  claim @is_sound(grid, sites, sources) and has_reached(@distances, sites, sources)
 
   (column, row) = (Int(from.pixel) % grid.columns, Int(from.pixel) / grid.columns)
   for y in max(row - 1, 0)..min(row + 2, grid.rows) {
-    invariant @is_sound(grid, sites, sources)
+    invariant @is_sound(grid, sites, sources) and has_reached(@distances, sites, sources)
 
     for x in max(column - 1, 0)..min(column + 2, grid.columns) {
-      invariant @is_sound(grid, sites, sources)
+      invariant @is_sound(grid, sites, sources) and has_reached(@distances, sites, sources)
 
       pixel = y * grid.columns + x
       distance = from.distance + sites[pixel].stride(x - column, y - row)
@@ -151,7 +172,9 @@ fn Search.go_on(
 
 fn Search.offer(edit self, sites: [Site], pixel: Int, distance: F64) {
   if sites[pixel].is_pinched { return }
-  if @distances[pixel] is some(known) and known <= distance { return }
+
+  // Unlike `known <= distance`, this can't let a NaN replace a distance.
+  if @distances[pixel] is some(known) and not distance < known { return }
   @distances[pixel] = distance
   @waiting.push(Arrival { pixel: u32(pixel), distance }, is_sooner)
 }

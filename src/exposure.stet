@@ -103,6 +103,8 @@ pub fn Bundle.is_open(self, layer: Size, place: Point) -> Bool {
 }
 
 pub fn Bundle.depth(self, layer: Size, place: Point) -> Depth {
+  claim if @is_open(layer, place) returns true { result == 0 }
+
   var front = layer, back = layer
   for depth in 0..deepest {
     front = @touching(front, :front, place) else return depth

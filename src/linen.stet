@@ -29,6 +29,8 @@ pub fn drag(spot: Point) -> Point {
 
 // Cloudy patches, from -1 to 1, where the cloth takes up more dye or less.
 pub fn mottle(spot: Point) -> F64 {
+  claim -1.001 <= result <= 1.001
+
   0.5 * bumps(spot, 41, 41, 5) + 0.3 * bumps(spot, 11, 11, 6) + 0.2 * bumps(spot, 3, 3, 7)
 }
 

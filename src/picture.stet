@@ -12,7 +12,7 @@ fn dyed(bundle: Bundle, grid: Grid, dip: Dip) -> List<u8> {
 
 pub fn ppm(bundle: Bundle, grid: Grid, dip: Dip) -> List<u8> {
   claim result.size == header(grid).size + 3 * grid.count()
-  claim result == header(grid) + dyed(bundle, grid, dip)
+  claim if dyed(bundle, grid, dip) returns samples { result == header(grid) + samples }
 
   concat(["P6\n{grid.columns} {grid.rows}\n255\n", dyed(bundle, grid, dip)])
 }
@@ -75,4 +75,16 @@ pub proof fn dye_comes_from_the_vat(bundle: Bundle, grid: Grid, dip: Dip) {
       }
     }
   }
+}
+
+// An open face that's clear of any pinch is dyed within a second, and deep blue in ten minutes.
+pub proof fn open_face_takes_dye(bundle: Bundle, grid: Grid, dip: Dip, at: Size) {
+  require at < 3 * grid.count(), soaking.is_open_and_loose(bundle, grid.spot(at / 3))
+
+  claim if ppm(bundle, grid, dip) returns file {
+    (dip < 1s or sample(file, grid, at) < bare_linen(grid, at))
+      and (dip < 10m or sample(file, grid, at) <= [32, 56, 107][at % 3])
+  }
+
+  shade.surface_takes_dye(soaking.patches(bundle, grid), at, dip)
 }

@@ -103,3 +103,19 @@ proof fn dose_grows(damp: Share, wet: Share, uptake: Uptake, near: Reach, far: R
 
   claim dose_at(damp, uptake, near) <= dose_at(wet, uptake, far)
 }
+
+pub proof fn surface_takes_dye(patches: [Patch], at: Size, dip: Dip) {
+  require at < 3 * patches.size
+  require patches[at / 3].is_at_surface(), 0.64 <= patches[at / 3].uptake <= 1.36
+  require patches[at / 3].slub >= -1.0
+
+  claim if dip >= 1s { color_byte(patches, at, dip) < color_byte(patches, at, 0s) }
+  claim if dip >= 10m { color_byte(patches, at, dip) <= [32, 56, 107][at % 3] }
+
+  patch = patches[at / 3]
+  reach = reach_after(dip)
+  prove uptake_of(patch) >= 650
+  prove patch.distance is some(distance) and micrometers(distance) == 0
+  prove if dip >= 1s { reach >= 1000 and dose(patch, reach) >= 600 }
+  prove if dip >= 10m { reach >= 24_494 and dose(patch, reach) >= 15_500 }
+}

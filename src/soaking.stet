@@ -24,6 +24,15 @@ pub data Patch {
   slub: F32,       // How thick its threads are, from -1 to 1.
 }
 
+pub spec fn Patch.is_at_surface(self) -> Bool { @distance is some(distance) and distance <= 0.0 }
+
+// The uptake of a spot that isn't squeezed.
+pub spec fn full_uptake(spot: Point) -> F32 {
+  claim 0.64 <= result <= 1.36
+
+  F32(1.0 + 0.35 * linen.mottle(spot))
+}
+
 // Where a spot of the cloth lies in the bundle.
 data Position { layer: Size, place: Point }
 
@@ -46,6 +55,13 @@ pub spec fn is_on_open_face(bundle: Bundle, spot: Point) -> Bool {
   layer = bundle.stack.layer_of(spot)
   place = bundle.stack.layers[layer].placement.to_table(spot)
   bundle.is_open_from(layer, :front, place) or bundle.is_open_from(layer, :back, place)
+}
+
+// Whether a spot is on an open face, and the blocks on one face or the other are 6 mm away or more.
+pub spec fn is_open_and_loose(bundle: Bundle, spot: Point) -> Bool {
+  place = locate(bundle, spot).place
+  is_on_open_face(bundle, spot)
+    and max(bundle.clamp.gap(:front, place), bundle.clamp.gap(:back, place)) >= 6.0
 }
 
 // Whether dye comes straight from the vat, to a pixel that's on an open face or has an open edge.
@@ -91,6 +107,13 @@ pub fn patches(bundle: Bundle, grid: Grid) -> List<Patch> {
     if patch.distance is some(distance) { has_way_from_vat(bundle, grid, u32(pixel), distance) }
   }
 
+  // An open face that's clear of any pinch takes all the dye that its linen can.
+  claim every pixel, patch in result {
+    if is_open_and_loose(bundle, grid.spot(pixel)) {
+      patch.is_at_surface() and patch.uptake == full_uptake(grid.spot(pixel))
+    }
+  }
+
   claim every pixel, patch in result { identical(patch.slub, F32(linen.slub(grid.spot(pixel)))) }
 
   surveys = parallel.filled_by(grid.count(), pixel => survey(bundle, grid, grid.spot(pixel)))
@@ -98,6 +121,11 @@ pub fn patches(bundle: Bundle, grid: Grid) -> List<Patch> {
   var sources = edge_sources(bundle, grid)
   for pixel, found in surveys {
     invariant every source in sources { is_from_vat(bundle, grid, source) }
+    invariant every done in 0..pixel {
+      if surveys[done].is_open {
+        any source in sources { source.pixel == done and source.distance == 0.0 }
+      }
+    }
 
     if found.is_open { sources.push(Arrival { pixel: u32(pixel), distance: 0 }) }
   }
@@ -116,6 +144,9 @@ data Survey { site: Site, is_open: Bool, uptake: F32 }
 fn survey(bundle: Bundle, grid: Grid, spot: Point) -> Survey {
   claim is_true_to(bundle, grid, spot, result.site)
   claim result.is_open == is_on_open_face(bundle, spot)
+  claim if is_open_and_loose(bundle, spot) {
+    result.is_open and not result.site.is_pinched and result.uptake == full_uptake(spot)
+  }
 
   Position { layer, place } = locate(bundle, spot)
   tight = tightness(bundle.depth(layer, place))
@@ -129,10 +160,25 @@ fn survey(bundle: Bundle, grid: Grid, spot: Point) -> Survey {
   }
 
   gap = max(bundle.clamp.gap(:front, place), bundle.clamp.gap(:back, place))
-  margin = (outer_margin + (inner_margin - outer_margin) * tight) * (drag.x + drag.y) / 2.0
-  looseness = (gap / margin).clamp(0, 1)
-  uptake = looseness * looseness * (3.0 - 2.0 * looseness) * (1.0 + 0.35 * linen.mottle(spot))
-  Survey { site, is_open: bundle.is_open(layer, place), uptake: F32(uptake) }
+  uptake = uptake_at(spot, gap, margin_of(tight, drag))
+  Survey { site, is_open: bundle.is_open(layer, place), uptake }
+}
+
+// How far from a pinch the cloth is still squeezed.
+fn margin_of(tight: F64, drag: Point) -> F64 {
+  claim if tight == 0.0 and 0.0 <= drag.x <= 1.64 and 0.0 <= drag.y <= 1.64 { result <= 6.0 }
+
+  (outer_margin + (inner_margin - outer_margin) * tight) * (drag.x + drag.y) / 2.0
+}
+
+// `gap` is how far the spot is from having a block on each face.
+fn uptake_at(spot: Point, gap: F64, margin: F64) -> F32 {
+  claim if gap >= margin { result == full_uptake(spot) }
+
+  full = 1.0 + 0.35 * linen.mottle(spot)
+  if gap >= margin { return F32(full) }
+  looseness = max(gap / margin, 0.0)
+  F32(looseness * looseness * (3.0 - 2.0 * looseness) * full)
 }
 
 // How much the cloth holds dye back, across and down, where it's packed this tightly.
@@ -140,6 +186,7 @@ fn drag_at(spot: Point, tight: F64) -> Point {
   proved require 0.0 <= tight <= 1.0
 
   claim 0.31 <= result.x <= 2.04 and 0.31 <= result.y <= 2.04
+  claim if tight == 0.0 { result.x <= 1.64 and result.y <= 1.64 }
 
   linen.drag(spot) * (1.0 + tight_drag * tight)
 }
@@ -159,6 +206,7 @@ fn touching_pixel(bundle: Bundle, grid: Grid, layer: Size, face: Face, place: Po
 // This is 0 on the faces of the bundle, and rises toward 1 inside it.
 fn tightness(depth: Depth) -> F64 {
   claim 0.0 <= result <= 1.0
+  claim if depth == 0 { result == 0.0 }
 
   F64(depth) / (F64(depth) + 8.0)
 }

@@ -88,3 +88,26 @@ pub proof fn open_face_takes_dye(bundle: Bundle, grid: Grid, dip: Dip, at: Size)
 
   shade.surface_takes_dye(soaking.patches(bundle, grid), at, dip)
 }
+
+// A pixel is at its darkest on an open face. No way of folding it inside, or of clamping it, gives
+// the same pixel more dye in the same time.
+pub proof fn inside_is_never_darker(
+  outside: Bundle,
+  inside: Bundle,
+  grid: Grid,
+  dip: Dip,
+  at: Size,
+) {
+  require at < 3 * grid.count(), soaking.is_open_and_loose(outside, grid.spot(at / 3))
+
+  claim if ppm(outside, grid, dip) returns first and ppm(inside, grid, dip) returns second {
+    sample(first, grid, at) <= sample(second, grid, at)
+  }
+
+  shade.farther_is_never_darker(
+    soaking.patches(outside, grid),
+    soaking.patches(inside, grid),
+    at,
+    dip,
+  )
+}

@@ -119,3 +119,33 @@ pub proof fn surface_takes_dye(patches: [Patch], at: Size, dip: Dip) {
   prove if dip >= 1s { reach >= 1000 and dose(patch, reach) >= 600 }
   prove if dip >= 10m { reach >= 24_494 and dose(patch, reach) >= 15_500 }
 }
+
+// The same threads are never darker for being farther from the vat, or more squeezed.
+pub proof fn farther_is_never_darker(outer: [Patch], inner: [Patch], at: Size, dip: Dip) {
+  require at < 3 * outer.size, inner.size == outer.size
+  require is_as_near(outer[at / 3], inner[at / 3])
+  require 0.0 <= outer[at / 3].uptake <= 2.0, not inner[at / 3].uptake > outer[at / 3].uptake
+  require identical(inner[at / 3].slub, outer[at / 3].slub)
+
+  claim color_byte(outer, at, dip) <= color_byte(inner, at, dip)
+
+  (near, far, reach) = (outer[at / 3], inner[at / 3], reach_after(dip))
+  prove uptake_of(far) <= uptake_of(near)
+  if near.distance is some(short) and far.distance is some(long) {
+    (wet, damp) = (wetness(micrometers(short), reach), wetness(micrometers(long), reach))
+    dose_grows(damp, wet, uptake_of(far), reach, reach)
+    dose_grows_with_uptake(wet, uptake_of(far), uptake_of(near), reach)
+  }
+}
+
+pub spec fn is_as_near(patch: Patch, other: Patch) -> Bool {
+  if other.distance is some(long) {
+    patch.distance is some(short) and micrometers(short) <= micrometers(long)
+  }
+}
+
+proof fn dose_grows_with_uptake(wet: Share, less: Uptake, more: Uptake, reach: Reach) {
+  require less <= more
+
+  claim dose_at(wet, less, reach) <= dose_at(wet, more, reach)
+}

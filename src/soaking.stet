@@ -114,6 +114,7 @@ pub fn patches(bundle: Bundle, grid: Grid) -> List<Patch> {
     }
   }
 
+  claim every pixel, patch in result { not patch.uptake > full_uptake(grid.spot(pixel)) }
   claim every pixel, patch in result { identical(patch.slub, F32(linen.slub(grid.spot(pixel)))) }
 
   surveys = parallel.filled_by(grid.count(), pixel => survey(bundle, grid, grid.spot(pixel)))
@@ -144,6 +145,7 @@ data Survey { site: Site, is_open: Bool, uptake: F32 }
 fn survey(bundle: Bundle, grid: Grid, spot: Point) -> Survey {
   claim is_true_to(bundle, grid, spot, result.site)
   claim result.is_open == is_on_open_face(bundle, spot)
+  claim not result.uptake > full_uptake(spot)
   claim if is_open_and_loose(bundle, spot) {
     result.is_open and not result.site.is_pinched and result.uptake == full_uptake(spot)
   }
@@ -174,11 +176,14 @@ fn margin_of(tight: F64, drag: Point) -> F64 {
 // `gap` is how far the spot is from having a block on each face.
 fn uptake_at(spot: Point, gap: F64, margin: F64) -> F32 {
   claim if gap >= margin { result == full_uptake(spot) }
+  claim not result > full_uptake(spot)
 
   full = 1.0 + 0.35 * linen.mottle(spot)
   if gap >= margin { return F32(full) }
   looseness = max(gap / margin, 0.0)
-  F32(looseness * looseness * (3.0 - 2.0 * looseness) * full)
+
+  // Not even rounding may make squeezed cloth take more.
+  min(F32(looseness * looseness * (3.0 - 2.0 * looseness) * full), F32(full))
 }
 
 // How much the cloth holds dye back, across and down, where it's packed this tightly.

@@ -31,17 +31,28 @@ pub type Bundle {
 pub fn Bundle.new(take stack: Stack, take clamp: Clamp) -> Bundle {
   edges = stack.layers.map(facet => edges_of(facet))
   var hinges = List<Hinge>()
-  for layer, facet in stack.layers {
+  for layer in 0..stack.layers.size {
     for edge in edges[layer] {
-      beyond = geometry.midpoint(edge.from, edge.to) + edge.line.normal * (2.0 * tolerance)
-      spot = facet.placement.to_cloth(beyond)
-      if not stack.is_on_cloth(spot) { continue }
-      partner = stack.layer_of(spot)
+      partner = layer_beyond(stack, layer, edge) else continue
       if partner > layer + 1 { hinges.push(Hinge { edge, back: layer, front: partner }) }
     }
   }
 
   Bundle { stack, clamp, edges, hinges }
+}
+
+// Returns the layer that the cloth turns into at an edge, or none if the cloth ends there. It looks
+// close by first, so as not to step over a sliver, but an outline may be out by `tolerance`.
+fn layer_beyond(stack: Stack, layer: Size, edge: Edge) -> Size? {
+  for step in [tolerance / 100.0, 2.0 * tolerance] {
+    beyond = geometry.midpoint(edge.from, edge.to) + edge.line.normal * step
+    spot = stack.layers[layer].placement.to_cloth(beyond)
+    if not stack.is_on_cloth(spot) { return none }
+    partner = stack.layer_of(spot)
+    if partner != layer { return partner }
+  }
+
+  none
 }
 
 // An outline runs clockwise on the cloth, so it does on the table if the facet is face up. Even

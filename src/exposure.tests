@@ -1,5 +1,7 @@
 import ./geometry { point }
-import ./samples { Move, bundle_of }
+import ./model
+import ./samples { Move, Tenth, bundle_of }
+import ./stack { Fold }
 
 // Which of these spots of the cloth are on an open face.
 fn open_faces(bundle: Bundle, xs: [F64]) -> List<F64> {
@@ -55,6 +57,201 @@ test "a raw edge that's tucked into a fold, or buried between layers, is closed"
 
 test "a pinched edge is closed" {
   expect open_edges("pleat 4 from left\nblock both rectangle 0,0 10,100%") == [0, 200, 400]
+}
+
+// Draws the opened cloth, with a mark for each 10 mm. An edge is `o` where it's open, and `x` where
+// it's closed. Corners are `+`.
+fn edge_map(text: Str) -> List<Text> {
+  bundle = bundle_of(text)
+  sides = bundle.stack.layers.flat_map(facet => geometry.sides(facet.outline_on_cloth()))
+  inlets = List
+    .filled_by(bundle.stack.layers.size, layer => bundle.inlets(layer, 1))
+    .flat_map(found => found)
+
+  var rows = List<Text>(), spot = point(0, 0)
+  while bundle.stack.is_on_cloth(spot) {
+    var marks = List<Text>()
+    while bundle.stack.is_on_cloth(spot) {
+      marks.push(edge_mark(sides, inlets, spot))
+      spot.x += 10.0
+    }
+
+    rows.push(marks.join(" "))
+    spot = point(0, spot.y + 10.0)
+  }
+
+  rows
+}
+
+fn edge_mark(sides: [(Point, Point)], inlets: [Inlet], spot: Point) -> Text {
+  if sides.any(((corner, _)) => (corner - spot).length() < 1.0) { return "+" }
+  if inlets.any(inlet => (inlet.spot - spot).length() < 1.0) { return "o" }
+  if sides.any(((from, to)) => geometry.distance_to_segment(spot, from, to) < 1.0) { return "x" }
+  " "
+}
+
+test "where folds cross, the second is open only on the layer that goes around the others" {
+  expect edge_map("cloth 40 40\nfold over left\nfold over top") == [
+    "+ o + o +",  // The left half lies in front, so folding over shuts it in.
+    "o   o   o",
+    "+ x + o +",
+    "o   o   o",
+    "+ o + o +",
+  ]
+  expect edge_map("cloth 40 40\nfold over left\nfold under top")[2] == "+ o + x +"
+  expect edge_map("cloth 60 60\npleat 3 from left\npleat 3 from top") == [
+    "+ o + o + o +",
+    "o   o   o   o",
+    "+ o + x + x +",
+    "o   o   o   o",
+    "+ x + x + o +",
+    "o   o   o   o",
+    "+ o + o + o +",
+  ]
+}
+
+test "the folds of triangles are all open in one layer, and open by turns in two" {
+  expect edge_map("cloth 60 20\ntriangles 45 from left") == [
+    "+ o + o + o +",  // Each square has a slanting fold through its middle.
+    "o o o o o o o",
+    "+ o + o + o +",
+  ]
+
+  // The top half lies in front. Slanting folds go over, and upright ones go under.
+  expect edge_map("cloth 60 40\nfold over top\ntriangles 45 from left") == [
+    "+ o + o + o +",
+    "o x o x o x o",
+    "+ o + o + o +",
+    "o o x o x o o",
+    "+ o + o + o +",
+  ]
+}
+
+// Whether dye gets in at `place`, on the edge of a facet that ends there going `outward`. This asks
+// the model, and knows nothing of the other facets.
+fn is_open_in_model(
+  bundle: Bundle,
+  folds: [Fold],
+  facet: Facet,
+  place: Point,
+  outward: Point,
+) -> Bool {
+  if bundle.clamp.covers(:front, place) and bundle.clamp.covers(:back, place) { return false }
+
+  // There are several pins, since a flap may be a sliver, and an outline may be out by 0.001 mm.
+  verdicts = [1e-5, 1e-4, 3e-4, 0.001, 0.002].filter_map(inset => {
+    is_wrapped(bundle.stack.cloth, folds, facet, place - outward * inset)
+  })
+
+  expect not verdicts.is_empty()
+  if verdicts.has(true) { return false }
+
+  outside = place + outward * 0.25
+  level = height_of(geometry.middle(facet.outline_on_cloth()), folds)
+  heights = model.pierced(bundle.stack.cloth, folds, outside).map(spot => height_of(spot, folds))
+  is_roofed = bundle.clamp.covers(:front, outside) or heights.any(height => height > level)
+  is_floored = bundle.clamp.covers(:back, outside) or heights.any(height => height < level)
+  not (is_roofed and is_floored)
+}
+
+// Whether a fold goes around a facet right beside `pin`, or none if that pin misses the facet. Two
+// spots that are on one pin, and side by side on the cloth, have a fold between them.
+fn is_wrapped(cloth: Point, folds: [Fold], facet: Facet, pin: Point) -> Bool? {
+  spots = model.pierced(cloth, folds, pin)
+  at = try spots.find_where(spot => (spot - facet.placement.to_cloth(pin)).length() < 1e-6)
+  spots[..at].any(back => spots[at + 1..].any(front => (front - back).length() < 0.008))
+}
+
+fn height_of(spot: Point, folds: [Fold]) -> Int {
+  followed = model.follow(spot, folds, doubt: 0.0) else panic("it has no doubts")
+  followed.height
+}
+
+// Whether some side comes near a place on an edge, without running along that edge.
+fn is_too_close_to_call(sides: [(Point, Point)], place: Point, along: Point) -> Bool {
+  sides.any(((from, to)) => {
+    geometry.distance_to_segment(place, from, to) < 0.3
+      and [place - along * 0.3, place + along * 0.3].any(
+        near => geometry.distance_to_segment(near, from, to) > 0.002
+      )
+  })
+}
+
+// Compares every edge with the model, each 20 mm. Returns how many places were open and closed.
+fn compare_edges(bundle: Bundle, folds: [Fold]) -> (Int, Int) {
+  sides = bundle.stack.layers.flat_map(facet => geometry.sides(facet.outline))
+  var open = 0, closed = 0
+  for layer, facet in bundle.stack.layers {
+    inlets = bundle.inlets(layer, 20).map(inlet => facet.placement.to_table(inlet.spot))
+    for (from, to) in geometry.sides(facet.outline) {
+      along = (to - from).normalize() else continue
+      inward = geometry.middle(facet.outline) - from
+      outward = (along * inward.dot(along) - inward).normalize() else panic("a facet has an area")
+      count = ((to - from).length() / 20.0).ceil().to_int() else panic("a side is finite")
+      for at in 0..count {
+        place = from + (to - from) * ((F64(at) + 0.5) / F64(count))
+        if is_too_close_to_call(sides, place, along) { continue }
+
+        is_open = is_open_in_model(bundle, folds, facet, place, outward)
+        just_inside = place - outward * tolerance  // A sliver's other side may be nearly here too.
+        expect inlets.any(inlet => (inlet - just_inside).length() < 1e-6) == is_open
+        if is_open { open += 1 } else { closed += 1 }
+      }
+    }
+  }
+
+  (open, closed)
+}
+
+test "open edges agree with the model, for any folds and blocks" (
+  moves: List<Move>,
+  front: (Tenth, Tenth)?,
+  back: (Tenth, Tenth)?,
+) {
+  (stack, folds) = samples.folded(moves)
+  var clamp = Clamp {}
+  if front is some(at) { clamp.front.push(:circle(samples.place_in(stack, at), 23)) }
+  if back is some(at) { clamp.back.push(:circle(samples.place_in(stack, at), 31)) }
+  _ = compare_edges(Bundle.new(stack, clamp), folds)
+}
+
+fn over(from: (Tenth, Tenth), onto: (Tenth, Tenth)) -> Move { Move { from, onto, way: :over } }
+fn under(from: (Tenth, Tenth), onto: (Tenth, Tenth)) -> Move { Move { from, onto, way: :under } }
+
+test "open edges agree with the model, where creases cut slivers or graze corners" {
+  (first, later) = (under((6, 2), (0, 1)), under((6, 2), (1, 3)))
+  sliver: List<Move> = [first, first, over((7, 7), (7, 6)), later, later, over((1, 3), (0, 5))]
+  grazed: List<Move> = [
+    over((8, 3), (3, 9)),
+    over((10, 10), (0, 6)),
+    over((6, 1), (10, 10)),
+    over((6, 1), (1, 1)),
+    over((4, 3), (10, 10)),
+  ]
+  (stack, folds) = samples.folded(each(sliver, grazed, List.filled(5, under((2, 0), (4, 10)))))
+  (open, closed) = compare_edges(Bundle.new(stack, Clamp {}), folds)
+  expect open > 0 and closed > 0
+}
+
+test "open edges agree with the model, on thick bundles of crossed folds and triangles" {
+  lines = each(
+    "pleat 5 from left\npleat 5 from top",
+    "pleat 4 from top\ntriangles 45 from left\nblock both bar 0,0 100%,100% 18",
+    "pleat 6 from top\ntriangles 60 from left\nblock front circle 0,100% 40",
+    "pleat 3 from right\ntriangles 60 from bottom\nblock back circle 50%,50% 90",
+    "fold over left\nfold over top\nfold under right\nfold over bottom\nfold over 0,0 onto 90,70",
+  )
+  plan = samples.plan_of("cloth 693 600\n{lines}")
+  folds = plan.steps.flat_map(step => step.folds)
+  (open, closed) = compare_edges(Bundle.new(plan.stack, plan.clamp), folds)
+  expect open > 100 and closed > 100
+}
+
+test "an edge is buried once what's around it reaches more than 0.25 mm past it" {
+  // The flap's edge falls short of the layer behind it, and has a block in front.
+  block = "block front circle 100%,5 20"
+  expect open_edges("fold over 0,0 onto 399.8,0\n{block}") == [0, 200, 400]
+  expect open_edges("fold over 0,0 onto 399.7,0\n{block}") == [200, 400]
 }
 
 test "depth and open faces agree with a count of the spots at a place" (

@@ -1,7 +1,7 @@
 // Folded cloths for the other modules' tests.
 import ./exposure { Bundle }
 import ./geometry { Line, Point, point }
-import ./recipe
+import ./recipe { Recipe }
 import ./stack { Fold, Stack, Way }
 
 pub type Tenth = Int where 0 <= it <= 10
@@ -23,7 +23,7 @@ pub fn folded(moves: [Move]) -> (Stack, List<Fold>) {
   (stack, folds)
 }
 
-fn place_in(stack: Stack, tenths: (Tenth, Tenth)) -> Point {
+pub fn place_in(stack: Stack, tenths: (Tenth, Tenth)) -> Point {
   bounds = stack.bounds()
   bounds.low + point(bounds.extent().x * F64(tenths.0), bounds.extent().y * F64(tenths.1)) * 0.1
 }
@@ -39,10 +39,11 @@ pub fn left_of(x: F64, way: Way) -> Fold {
 }
 
 // Takes a recipe without its dip.
-pub fn bundle_of(text: Str) -> Bundle {
-  plan = recipe.read("{text}\ndip 1m") catch mistake {
-    panic("the sample is wrong: {mistake.message}")
-  }
+pub fn plan_of(text: Str) -> Recipe {
+  recipe.read("{text}\ndip 1m") catch mistake { panic("the sample is wrong: {mistake.message}") }
+}
 
+pub fn bundle_of(text: Str) -> Bundle {
+  plan = plan_of(text)
   Bundle.new(plan.stack, plan.clamp)
 }

@@ -1,4 +1,5 @@
 import ./geometry { point }
+import ./model { follow }
 import ./samples { Move, left_of }
 
 // Names the quarters of a strip of 400 mm A to D, and lists them from the back to the front.
@@ -19,28 +20,6 @@ test "a crease that misses the bundle, or only runs along its edge, is refused" 
   var stack = Stack.new(point(400, 100))
   expect stack.fold(left_of(each(-5.0, 0.0, 400.0, 500.0), :over)) fails Missed {}
   expect stack.layers.size == 1
-}
-
-// One spot, followed through the folds with no facets. Heights sort from the back to the front.
-data Followed { place: Point, height: Int, is_face_up: Bool }
-
-// Returns none if a crease passes too close to the spot to say which side it's on.
-fn follow(spot: Point, folds: [Fold]) -> Followed? {
-  var place = spot, height = 0, is_face_up = true, room = 1
-  for fold in folds {
-    offset = (place - fold.crease.origin).dot(fold.crease.normal)
-    if offset.abs() < 0.01 { return none }
-    if offset > 0.0 {
-      place -= fold.crease.normal * (2.0 * offset)
-      height = room - 1 - height
-      is_face_up = not is_face_up
-    }
-
-    if (offset > 0.0) == (fold.way == :over) { height += room }
-    room *= 2
-  }
-
-  Followed { place, height, is_face_up }
 }
 
 test "facets have the position, orientation and order of their spots" (

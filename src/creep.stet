@@ -22,6 +22,8 @@ pub fn Site.stride(self, right: Int, down: Int) -> F64 {
   (x * x + y * y).sqrt()
 }
 
+fn Site.names(self, pixel: u32) -> Bool { @in_front == pixel or @behind == pixel }
+
 // Whether dye gets from one arrival to the next by a step along the cloth, or through to a layer
 // that it touches.
 pub spec fn is_step(grid: Grid, sites: [Site], from: Arrival, to: Arrival) -> Bool {
@@ -33,7 +35,7 @@ pub spec fn is_step(grid: Grid, sites: [Site], from: Arrival, to: Arrival) -> Bo
   is_along = right.abs() <= 1
     and down.abs() <= 1
     and identical(to.distance, from.distance + sites[end].stride(right, down))
-  is_through = (sites[start].in_front == to.pixel or sites[start].behind == to.pixel)
+  is_through = (sites[start].names(to.pixel) or sites[end].names(from.pixel))
     and identical(to.distance, from.distance + 2.5)
   is_along or is_through
 }
@@ -58,12 +60,49 @@ pub spec fn has_way(grid: Grid, sites: [Site], sources: [Arrival], to: Arrival) 
   }
 }
 
-// The distances that are known so far, and the arrivals that the dye has yet to go on from.
-type Search { distances: List<F64?>, waiting: Heap<Arrival> }
+// Two pixels touch if either names the other. Across a slanting fold they don't line up, so `to`
+// may name `from` without being named by it, or by any pixel of that layer.
+data Link { from: u32, to: u32 }
+
+// Returns all such pairs, in the order of `from`.
+fn unnamed_links(sites: [Site]) -> List<Link> {
+  claim are_true_links(result, sites)
+
+  var links = List<Link>()
+  for pixel, site in sites {
+    invariant are_true_links(links, sites)
+
+    to = u32(pixel)
+    if site.in_front is some(from) and not sites[from].names(to) { links.push(Link { from, to }) }
+    if site.behind is some(from) and not sites[from].names(to) { links.push(Link { from, to }) }
+  }
+
+  links.sort_by_int(link => link.from)
+  links
+}
+
+spec fn are_true_links(links: [Link], sites: [Site]) -> Bool {
+  every link in links { link.to < sites.size and sites[link.to].names(link.from) }
+}
+
+type Search {
+  distances: List<F64?>,   // Those that are known so far.
+  waiting: Heap<Arrival>,  // The arrivals that the dye has yet to go on from.
+  links: List<Link>,
+  has_links: List<Bool>,  // For each pixel. Few have any, so this saves looking.
+}
+
+fn Search.new(sites: [Site]) -> Search {
+  links = unnamed_links(sites)
+  var has_links = List.filled(sites.size, false)
+  for link in links { has_links[link.from] = true }
+  Search { distances: List.filled(sites.size, none), waiting: Heap(), links, has_links }
+}
 
 spec fn Search.is_sound(self, grid: Grid, sites: [Site], sources: [Arrival]) -> Bool {
   @distances.size == sites.size
     and sites.size == grid.count()
+    and are_true_links(@links, sites)
     and (every arrival in @waiting.items() { has_way(grid, sites, sources, arrival) })
     and every pixel, known in @distances {
       if known is some(distance) {
@@ -106,7 +145,7 @@ pub fn distances(grid: Grid, sites: [Site], sources: [Arrival]) -> List<F64?> {
   // Dye does get in at every source that isn't pinched.
   claim has_reached(result, sites, sources)
 
-  var search = Search { distances: List.filled(sites.size, none), waiting: Heap() }
+  var search = Search.new(sites)
   for at, source in sources {
     invariant search.is_sound(grid, sites, sources)
     invariant has_reached(search.distances, sites, sources[..at])
@@ -167,6 +206,16 @@ fn Search.go_on(
   if site.behind is some(pixel) {
     proof way_goes_on(grid, sites, sources, from, Arrival { pixel, distance })
     @offer(sites, pixel, distance)
+  }
+
+  if not @has_links[from.pixel] { return }
+  for at in @links.partition_point(link => link.from < from.pixel)..@links.size {
+    invariant @is_sound(grid, sites, sources) and has_reached(@distances, sites, sources)
+
+    link = @links[at]
+    if link.from != from.pixel { break }
+    proof way_goes_on(grid, sites, sources, from, Arrival { pixel: link.to, distance })
+    @offer(sites, link.to, distance)
   }
 }
 

@@ -35,7 +35,8 @@ fn plain_distances(sites: [Site], sources: [Arrival]) -> List<F64?> {
           best[to] = min(best[to], best[from] + step)
         }
 
-        if start.in_front == u32(to) or start.behind == u32(to) {
+        if [start.in_front, start.behind].has(u32(to))
+            or [end.in_front, end.behind].has(u32(from)) {
           best[to] = min(best[to], best[from] + 2.5)
         }
       }

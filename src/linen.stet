@@ -8,9 +8,10 @@ fn bumps(at: Point, width: F64, height: F64, kind: F64) -> F64 {
   claim -1.0 <= result <= 1.0
 
   place = shading.vec2(F32(at.x / width + 37.3 * kind), F32(at.y / height + 17.7 * kind))
+  bump = 2.0 * F64(shading.noise(place)) - 1.0
 
   // The noise is documented to be in this range, but has no claim that proofs could use.
-  (2.0 * F64(shading.noise(place)) - 1.0).max_ignoring_nan(-1).min_ignoring_nan(1)
+  if bump.abs() <= 1.0 { bump } else if bump > 0.0 { 1.0 } else { -1.0 }
 }
 
 // How much the threads hold dye back, across and down, where 1 is usual. Some threads wick better

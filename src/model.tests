@@ -38,3 +38,11 @@ pub fn pierced(cloth: Point, folds: [Fold], place: Point) -> List<Point> {
   flap = pierced(cloth, earlier, place - last.crease.normal * (2.0 * offset)).reversed()
   if last.way == :over { stayed + flap } else { flap + stayed }
 }
+
+// Returns how many layers lie between a spot and the nearer face, or none if it's on a crease.
+pub fn depth(cloth: Point, folds: [Fold], spot: Point) -> Int? {
+  spots = pierced(cloth, folds, (try follow(spot, folds)).place)
+  behind =
+    spots.find_where(other => (other - spot).length() < 1e-6) else panic("it's on its own pin")
+  min(behind, spots.size - 1 - behind)
+}

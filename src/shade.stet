@@ -1,5 +1,6 @@
 // Turns a patch of cloth and a dipping time into a color. This works in whole numbers, so that no
 // rounding can make a longer dip paler.
+import parallel
 import ./soaking { Patch }
 
 pub type Dip = Duration where it >= 0s, "can't be negative"
@@ -69,7 +70,7 @@ pub fn colors(patches: [Patch], dip: Dip) -> List<u8> {
   claim result.size == 3 * patches.size
   claim every at, byte in result { byte == color_byte(patches, at, dip) }
 
-  List.filled_by(3 * patches.size, at => color_byte(patches, at, dip))
+  parallel.filled_by(3 * patches.size, at => color_byte(patches, at, dip))
 }
 
 pub fn color_byte(patches: [Patch], at: Size, dip: Dip) -> u8 {

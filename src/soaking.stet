@@ -187,7 +187,7 @@ fn uptake_at(spot: Point, gap: F64, margin: F64) -> F32 {
 }
 
 // How much the cloth holds dye back, across and down, where it's packed this tightly.
-fn drag_at(spot: Point, tight: F64) -> Point {
+inline fn drag_at(spot: Point, tight: F64) -> Point {
   proved require 0.0 <= tight <= 1.0
 
   claim 0.31 <= result.x <= 2.04 and 0.31 <= result.y <= 2.04

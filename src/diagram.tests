@@ -21,5 +21,117 @@ test "a crease is drawn across the cloth, with an arrow from its flap to where t
   expect text.contains("<path class='arrow under' d='M198,140Q140,169 82,140'/>")
 }
 
+// Returns the part of a sheet that has this in its title.
+fn panel(text: Str, title: Str) -> Text {
+  text.split_text("<g transform").first_where(part => part.contains(title))
+    else panic("no panel has {title}")
+}
+
+// Returns one attribute of each path whose class begins with `class`.
+fn attributes(text: Str, class: Str, name: Str) -> List<Text> {
+  text.lines().filter(line => line.starts_with("<path class='{class}")).map(line => {
+    rest = line.cut_text(" {name}='").1 else panic("a path has no {name}")
+    "{rest.cut('\'').0}"
+  })
+}
+
+fn numbers(text: Str) -> List<F64> {
+  text.replace(",", " ").words().map(word => word.to_float() else panic("{word} isn't a number"))
+}
+
+// Reads a path as a viewer would. For each loop it returns the corners, or the ends and the middle
+// of each arc.
+fn loops(path: Str) -> List<List<Point>> {
+  path.trim_prefix("M").trim_suffix("Z").split_text("ZM").map(outline => {
+    parts = outline.split('A').list()
+    var points = numbers(parts[0]).chunks(2).map(pair => point(pair[0], pair[1]))
+    for arc in parts[1..] {
+      [radius, other_radius, _, large, sweep, x, y] =
+        numbers(arc) else panic("an arc has seven numbers")
+      expect other_radius == radius
+      points.push(
+        arc_middle(points[points.size - 1], point(x, y), radius, large == 1.0, sweep == 1.0)
+      )
+      points.push(point(x, y))
+    }
+
+    points
+  })
+}
+
+fn arc_middle(from: Point, to: Point, radius: F64, is_large: Bool, is_clockwise: Bool) -> Point {
+  half = (to - from).length() / 2.0
+  to_center = max(radius * radius - half * half, 0.0).sqrt()
+  bulge = max(radius, half) + if is_large { to_center } else { -to_center }
+  left = point(to.y - from.y, from.x - to.x) * (0.5 / half)
+  (from + to) * 0.5 + left * if is_clockwise { bulge } else { -bulge }
+}
+
+// This leaves 100 by 50 mm, away from the cloth's own corner.
+const quartered = "fold over left\nfold over top\n"
+
+// Measures the blocks on a quartered cloth as a dyer would, against the bundle that's drawn under
+// them. It returns the loops of each, in millimeters from the bundle's top left corner.
+fn measured_blocks(blocks: Str, face: Str) -> List<List<List<Point>>> {
+  drawing = panel(sheet(quartered + blocks), "blocks on the {face}")
+  bundle = Bounds.around(attributes(drawing, "facet", "d").flat_map(path => loops(path)[0]))
+  expect bundle == Bounds { low: point(24, 82), high: point(256, 198) }
+  attributes(drawing, "block", "d").map(path => {
+    loops(path).map(points => points.map(at => (at - bundle.low) * (100.0 / bundle.extent().x)))
+  })
+}
+
+// A drawing is rounded to tenths of its own units, which are 0.04 mm here.
+const rounding = 0.06
+
+fn is_circle(points: [Point], center: Point, radius: F64) -> Bool {
+  extent = Bounds.around(points).extent()
+  points.all(at => ((at - center).length() - radius).abs() < rounding)
+    and min(extent.x, extent.y) > 2.0 * (radius - rounding)
+}
+
+test "circles and rings are drawn round, at their place and size" (
+  x: u8,
+  y: i8,
+  size: u8,
+  width: u8,
+) {
+  (center, inner) = (point(F64(x), F64(y)), F64(size) + 1.0)
+  outer = inner + F64(width) + 1.0
+  lines = "block front circle {x},{y} {inner}\nblock back ring {x},{y} {inner} {outer}"
+  expect measured_blocks(lines, "front") is [[rim]] and is_circle(rim, center, inner)
+  expect measured_blocks(lines, "back") is [[outside, hole]]
+    and is_circle(outside, center, outer)
+    and is_circle(hole, center, inner)
+}
+
+test "a circle is round, even where its radius is rounded up and its width down" {
+  expect measured_blocks("block front circle 41,25 18", "front") is [[rim]]
+    and is_circle(rim, point(41, 25), 18)
+}
+
+test "straight-sided blocks are drawn corner for corner, on the faces that they name" {
+  (shape, corners) = each(
+    ("rectangle 90%,10 20,50%", "20,10 90,10 90,25 20,25"),
+    ("bar 10,10 50,40 10", "13,6 53,36 47,44 7,14"),
+    ("polygon -5,0 70,20 30,100% 25,20", "-5,0 70,20 30,50 25,20"),
+  )
+  (named, face) = (each("front", "back", "both"), each("front", "back"))
+  blocks = measured_blocks("block {named} {shape}", face)
+  expect blocks.size == if named == face or named == "both" { 1 } else { 0 }
+
+  wanted = loops(corners)[0]
+  for block in blocks {
+    expect block.size == 1 and block[0].size == wanted.size
+    expect every at, corner in block[0] { (corner - wanted[at]).length() < rounding }
+  }
+}
+
+test "a ring's hole is left unfilled" {
+  expect sheet("")
+    .lines()
+    .any(line => line.starts_with(".block ") and line.contains("fill-rule: evenodd"))
+}
+
 expect [0s, 500ms, 90s, 10m, 2h, 2h + 5s].map(dip => time_text(dip))
   == ["0s", "500ms", "1m30s", "10m", "2h", "2h5s"]

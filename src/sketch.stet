@@ -26,10 +26,15 @@ fn View.outline(self, corners: [Point]) -> Text {
   "M{corners.map(corner => @pair(corner)).join(" ")}Z"
 }
 
+// Draws a circle in quarters. A half would bulge if its radius were rounded up and its ends
+// weren't.
 fn View.disc(self, center: Point, radius: F64) -> Text {
-  (left, right) = (@pair(center - point(radius, 0)), @pair(center + point(radius, 0)))
+  ends = [point(0, 1), point(1, 0), point(0, -1), point(-1, 0)].map(
+    heading => @pair(center + heading * radius)
+  )
   size = tenths(radius * @scale)
-  "M{left}A{size},{size} 0 1 0 {right}A{size},{size} 0 1 0 {left}Z"
+  arcs = ends.map(end => "A{size},{size} 0 0 0 {end}")
+  "M{ends[3]}{arcs.join("")}Z"
 }
 
 pub fn View.facet(self, facet: Facet) -> Html {

@@ -2,6 +2,7 @@
 import markup
 import time
 import ./clamp { Shape }
+import ./exposure { Bundle }
 import ./geometry { Bounds, Point, point }
 import ./measures { size_text }
 import ./recipe { Recipe, Step }
@@ -95,12 +96,16 @@ fn blocks_panel(title: Str, stack: Stack, layers: [Facet], shapes: [Shape]) -> P
   }
 }
 
+// Tints each facet by the layers that cover its middle. Its number in the stack wouldn't do, since
+// flaps may lie side by side.
 fn opened_panel(plan: Recipe) -> Panel {
   view = View.new(Bounds { low: point(0, 0), high: plan.stack.cloth })
   layers = plan.stack.layers[..]
+  bundle = Bundle.new(plan.stack, plan.clamp)
+  thickness = min(layers.size, 2 * exposure.deepest + 1)
   facets: List<Html> = List.filled_by(layers.size, layer => {
-    depth = min(layer, layers.size - 1 - layer)
-    view.opened_facet(layers[layer], 0.9 - 1.7 * F64(depth) / F64(layers.size))
+    depth = bundle.depth(layer, geometry.middle(layers[layer].outline))
+    view.opened_facet(layers[layer], 0.9 - 1.7 * F64(depth) / F64(thickness))
   })
 
   Panel {

@@ -1,3 +1,7 @@
+import ./clamp { Clamp }
+import ./model
+import ./samples { Move }
+
 fn sheet(lines: Str) -> Text { svg(recipe.read("cloth 200 100\n{lines}\ndip 10m")) }
 
 test "each line of folds has a panel, before those for the blocks and the opened cloth" {
@@ -131,6 +135,61 @@ test "a ring's hole is left unfilled" {
   expect sheet("")
     .lines()
     .any(line => line.starts_with(".block ") and line.contains("fill-rule: evenodd"))
+}
+
+// Returns the tint of each facet of the opened cloth, in the order that they're read.
+fn tints(lines: Str) -> List<F64> {
+  tinted_middles(sheet(lines))
+    .sorted_by(((middle, _)) => (middle.y.round(), middle.x))
+    .map(((_, tint)) => tint)
+}
+
+fn tinted_middles(text: Str) -> List<(Point, F64)> {
+  (paths, opacities) = (attributes(text, "opened", "d"), attributes(text, "opened", "fill-opacity"))
+  List.filled_by(
+    paths.size,
+    at => (geometry.middle(loops(paths[at])[0]), numbers(opacities[at])[0]),
+  )
+}
+
+test "the opened cloth is darkest where it lay outside, and palest where it lay in the middle" {
+  expect tints("") == [0.9]
+  expect tints("pleat 5 from left") == [0.9, 0.56, 0.22, 0.56, 0.9]
+  expect tints("fold over left\nfold over left") == [0.48, 0.48, 0.9, 0.9]
+  expect tints("fold over top\nfold under left") == [0.9, 0.9, 0.48, 0.48]
+}
+
+test "flaps that lie side by side on a face are all dark" {
+  expect tints("fold over 0,0 onto 90,0\nfold over 100%,0 onto 60,0") == [0.9, 0.9, 0.9]
+}
+
+test "a thick bundle pales all the way to where its layers stop being counted" {
+  shades = tints("pleat 100 from left")
+  expect shades == shades.reversed()
+  expect every depth in 0..32 { shades[depth] > shades[depth + 1] }
+  expect shades[32..50].all(tint => tint == 0.06)
+}
+
+test "each facet is drawn in its place, and tinted by the layers over its middle" (
+  moves: List<Move>,
+) {
+  (stack, folds) = samples.folded(moves)
+  drawn = tinted_middles(svg(Recipe { steps: [], stack, clamp: Clamp {}, dip: 1m }))
+  expect drawn.size == stack.layers.size
+
+  sides = stack.layers.flat_map(facet => geometry.sides(facet.outline))
+  for layer, (middle, tint) in drawn {
+    spot = geometry.middle(stack.layers[layer].outline_on_cloth())
+    expect (middle - point(140, 140) - (spot - point(60, 40)) * (232.0 / 120.0)).length() < 0.1
+
+    place = geometry.middle(stack.layers[layer].outline)
+    if sides.any(((from, to)) => geometry.distance_to_segment(place, from, to) < 0.02) {
+      continue  // Too close to call.
+    }
+
+    depth = model.depth(stack.cloth, folds, spot) else continue
+    expect (tint - 0.9 + 1.7 * F64(depth) / F64(drawn.size)).abs() < 0.006
+  }
 }
 
 expect [0s, 500ms, 90s, 10m, 2h, 2h + 5s].map(dip => time_text(dip))

@@ -131,6 +131,13 @@ test "straight-sided blocks are drawn corner for corner, on the faces that they 
   }
 }
 
+test "the blocks are drawn over the layer that they touch" {
+  text = sheet("fold over 0,0 onto 60,60\nblock both circle 30,30 9")
+  (face, lowest, highest) = each(("front", "up", "down"), ("back", "down", "up"))
+  expect attributes(panel(text, "blocks on the {face}"), "", "class")
+    == ["facet {lowest}", "facet {highest}", "block"]
+}
+
 test "a ring's hole is left unfilled" {
   expect sheet("")
     .lines()

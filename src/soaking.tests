@@ -95,6 +95,23 @@ test "a ring that's as wide as a pixel's diagonal keeps out the dye from the edg
   }
 }
 
+test "cloth beside a pinch takes less dye, over a margin that widens on the inner layers" {
+  pleated = "cloth 400 60\npleat 25 from left\n"
+  (loose, pinched) = (soaked(pleated), soaked(pleated + "block both rectangle 0,0 100%,20"))
+
+  // Each pleat is 16 mm wide, and the pinch ends 20 mm down it.
+  var squeezed = List.filled(25, 0)
+  for pixel, patch in pinched.patches {
+    spot = pinched.grid.spot(pixel)
+    is_squeezed = patch.uptake < loose.patches[pixel].uptake
+    if spot.y == 21.0 { expect is_squeezed }
+    if spot.y > 20.0 and is_squeezed { squeezed[pixel % pinched.grid.columns / 8] += 1 }
+  }
+
+  expect squeezed[0] < squeezed[3] < squeezed[12]
+  expect squeezed[24] < squeezed[21] < squeezed[12]
+}
+
 test "blocks that cover the bundle keep all dye out, and without them it gets everywhere" (
   moves: List<Move>,
 ) {

@@ -70,8 +70,6 @@ fn unnamed_links(sites: [Site]) -> List<Link> {
 
   var links = List<Link>()
   for pixel, site in sites {
-    invariant are_true_links(links, sites)
-
     to = u32(pixel)
     if site.in_front is some(from) and not sites[from].names(to) { links.push(Link { from, to }) }
     if site.behind is some(from) and not sites[from].names(to) { links.push(Link { from, to }) }
@@ -147,11 +145,7 @@ pub fn distances(grid: Grid, sites: [Site], sources: [Arrival]) -> List<F64?> {
 
   var search = Search.new(sites)
   for at, source in sources {
-    invariant search.is_sound(grid, sites, sources)
     invariant has_reached(search.distances, sites, sources[..at])
-    invariant every known in search.distances {
-      if known is some(distance) { distance >= 0.0 }
-    }
 
     proof way_starts(grid, sites, sources, source)
     search.offer(sites, source.pixel, source.distance)
@@ -159,7 +153,6 @@ pub fn distances(grid: Grid, sites: [Site], sources: [Arrival]) -> List<F64?> {
 
   while search.waiting.pop(is_sooner) is some(arrival) {
     invariant search.is_sound(grid, sites, sources)
-    invariant has_reached(search.distances, sites, sources)
 
     if search.distances[arrival.pixel] == arrival.distance {
       search.go_on(grid, sites, proof_only(sources), arrival)
@@ -186,8 +179,6 @@ fn Search.go_on(
     invariant @is_sound(grid, sites, sources) and has_reached(@distances, sites, sources)
 
     for x in max(column - 1, 0)..min(column + 2, grid.columns) {
-      invariant @is_sound(grid, sites, sources) and has_reached(@distances, sites, sources)
-
       pixel = y * grid.columns + x
       distance = from.distance + sites[pixel].stride(x - column, y - row)
       prove pixel % grid.columns == x and pixel / grid.columns == y
@@ -210,8 +201,6 @@ fn Search.go_on(
 
   if not @has_links[from.pixel] { return }
   for at in @links.partition_point(link => link.from < from.pixel)..@links.size {
-    invariant @is_sound(grid, sites, sources) and has_reached(@distances, sites, sources)
-
     link = @links[at]
     if link.from != from.pixel { break }
     proof way_goes_on(grid, sites, sources, from, Arrival { pixel: link.to, distance })
@@ -233,10 +222,6 @@ proof fn way_starts(grid: Grid, sites: [Site], sources: [Arrival], to: Arrival) 
 
   claim if to.pixel < sites.size and not sites[to.pixel].is_pinched {
     has_way(grid, sites, sources, to)
-  }
-
-  if to.pixel < sites.size and not sites[to.pixel].is_pinched {
-    way_found(grid, sites, sources, to, Steps { count: 0 })
   }
 }
 

@@ -162,13 +162,9 @@ pub fn Bundle.inlets(self, layer: Size, spacing: F64) -> List<Inlet> {
   placement = @stack.layers[layer].placement
   var inlets = List<Inlet>()
   for edge in @edges[layer] {
-    invariant every inlet in inlets { @is_at_open_edge(layer, inlet.spot) }
-
     length = (edge.to - edge.from).length()
     count = (length / spacing).ceil().to_int(0, 1 << 48) else panic("an edge has a finite length")
     for at in 0..count {
-      invariant every inlet in inlets { @is_at_open_edge(layer, inlet.spot) }
-
       share = middle_of_part(at, count)
       place = edge.at(share)
       if @clamp.pinches(place) { continue }

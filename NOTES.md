@@ -4,17 +4,20 @@
 - **What is "fully clamped"?** Here it's cloth that has a block in front of it and a block behind it.
   A block on one side only seals that face, and dye still comes in from the other.
 - **May a fold move only the top few layers?** Here it may not: a fold goes through the whole bundle.
-- **Is every inner spot paler than every outer one?** Here that holds for a layer as a whole, with
-  both faces clamped alike. An inner layer's open edge is dark, an outer layer that a block seals on
-  one side is pale, and the linen is a little uneven.
+- **Must each layer of a thick bundle be paler than the one outside it?** Here it needn't be. Dye also
+  comes in at the edges, so a deep layer with open folds can be darker than a shallower one without.
+  The linen is a little uneven too, and a layer's number in `--facets` isn't its depth where some
+  layers cover only part of the bundle. Rule 6 says what does hold.
 
 ## Rules that must always hold
 1. Every point of my cloth belongs to exactly one facet, however I fold it.
 2. A fold reverses the order of the layers that it moves, and leaves the others in their order.
-3. Cloth that's pinched between two blocks stays undyed, however long I dip it.
-4. Dye gets in only where the folded, clamped bundle is open to the vat.
+3. Cloth that's pinched between two blocks stays the color of bare linen, however long I dip it.
+4. Dye gets in only where the folded, clamped bundle is open to the vat, and an open face that's
+   clear of the blocks does take dye.
 5. Dipping for longer never makes a spot paler.
-6. Inner layers come out paler than outer ones.
+6. Inner layers come out paler than outer ones. No spot is darker than it would be on an open face,
+   and away from edges and blocks, each layer between it and the nearer face holds the dye back more.
 
 ## Other rules
 - A crease that doesn't cross the bundle is a mistake. A block that misses it isn't.
@@ -25,7 +28,10 @@
 - A length is from 1 mm to 1 km, and a place is within 1 km. Places 0.001 mm apart count as one.
 - Pleats and triangles are at least 1 mm wide, and `triangles` leaves a last 1 mm or less unfolded.
 - `--size` is at most 65535. A picture needs about 60 bytes of memory for each pixel.
-- A pixel is judged by its middle, so a block that's narrower than a pixel may not stop the dye.
+- A pixel is judged by its middle, so a block that's narrower than a pixel's diagonal may not stop
+  the dye.
+- The SVG's opened cloth tints each facet by the layers between its middle and the nearer face, up to
+  32 of them. It ignores the blocks and the dipping time.
 - In `--facets`, layer 1 is the front, and places are the average of a facet's corners. `turn` is how
   many degrees clockwise the cloth's top now points, and `area` is in square millimeters.
 - A polygon that crosses itself covers what an odd number of its loops enclose.

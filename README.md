@@ -48,20 +48,53 @@ the threads, around the folds and through the layers, and never enters cloth tha
 two blocks. It gets about 25 mm in ten minutes, and twice as far in forty. The rates were chosen by
 eye and not measured in a vat, so trust the pattern more than the minutes.
 
+Inner layers are paler because the dye has farther to go: each layer over a spot counts as 2.5 mm.
+So the outer few layers pale one after another. Deeper in, most of the dye comes from the edges, and
+a layer whose folds are open can be darker than a shallower one whose folds are tucked in.
+
 ## What's proved
+
+Of the folded bundle:
 
 - After any folds, every point of the cloth belongs to exactly one facet.
 - A fold reverses the order of the cloth that it moves, keeps the order of the rest, and puts the
   flap in front or behind as asked. A fold that's refused changes nothing.
-- A pixel whose middle has a block in front and a block behind keeps the color that it had before
-  the dip.
-- A longer dip never raises the red, green or blue of any pixel.
 - A layer's face counts as open just when no block and no other layer covers it on that side.
+
+Of the bytes of the PPM that the command hands over to be saved (src/picture.stet):
+
+- They're a header with the picture's width and height, and then three for each pixel.
+- A pixel whose middle has a block in front and a block behind is bare linen, as every pixel is after
+  no dip. That's an off-white from 226,222,212 to 243,239,228, which depends only on its threads.
+- A pixel that isn't bare linen has a way back to an open face or edge. The way goes between pixels
+  that are neighbors or that touch in the bundle, and none of them is pinched. It's also short enough
+  for the dip: under 1 mm for a second, and twice that for four times as long. A layer counts as
+  2.5 mm, and a step across or down as at least 0.3 of a pixel. That edge isn't pinched, buried, or
+  inside any of the folds that were found. Finding them is only tested.
+- A pixel on an open face, 6 mm or more from all the blocks of one face or the other, is darker than
+  bare linen after a second. After ten minutes it's no paler than 32,56,107.
+- No way of folding or clamping the cloth makes a pixel darker than it would be on such a face, in
+  the same time.
+- A longer dip never raises the red, green or blue of any pixel.
+
+The proofs are about runs that finish. They don't rule out a panic, or running out of memory. Indexes
+and sums that the compiler couldn't prove safe are checked at run time.
 
 ## What's only tested
 
 - The geometry under those proofs: which points a crease moves, where each facet lies and which way
-  up, and what a block or a layer covers. Folding is compared with a model that follows single points.
-- Which edges are open, that dye starts only at open faces and edges, and that it takes the easiest way.
-- That inner layers are paler than outer ones, on average over each layer.
-- Reading recipes, pleats and triangles, the SVG, the PPM's header and the command line.
+  up, what a block or a layer covers, how far away a block is, which pixel is at a place, and how long
+  a diagonal step is. Folding is compared with a model that follows single points.
+- Which folds go around which layers, and that dye does get in at every open edge. Edges are compared
+  with maps made by hand, and with that model on crossed folds, triangles and random folds.
+- That dye goes on from where it gets in, and takes the easiest way.
+- That inner layers are paler, and not just never darker:
+  - On four bundles of 25 to 32 facets, cloth that's far from any edge has exactly 2.5 mm to go for
+    each layer over it, down to the middle.
+  - On four bundles of 25 to 78 facets, clamped alike on both faces or not at all, and dipped for one
+    minute to four hours: the unpinched cloth under 0, 1, 2 or 3 layers is darker, on average, than
+    that at any greater depth.
+  - On four bundles of eight layers, each layer is paler on average than the one outside it.
+- The SVG, including each block's place and size against the bundle, and the opened cloth's shades.
+- Reading recipes, pleats and triangles, the command line, that the picture is of the recipe and the
+  options that were given, and writing the files.

@@ -35,5 +35,6 @@
 - In `--facets`, layer 1 is the front, and places are the average of a facet's corners. `turn` is how
   many degrees clockwise the cloth's top now points, and `area` is in square millimeters.
 - A polygon that crosses itself covers what an odd number of its loops enclose.
-- Existing pictures are replaced, but neither is saved over the recipe or over the other.
+- Existing pictures are replaced. A run is refused if any two of the recipe, the pictures and the
+  `--facets` table would share a file or a pipe. They may share a device, such as /dev/null.
 - The one-line summary goes to standard error, so `--cloth /dev/stdout` can feed a pipe.

@@ -22,11 +22,31 @@ data Options {
 
 Options is cli.Cli { recipe as "RECIPE" }
 
-// An output is the same file as the recipe or the other output.
+// An output is the same file as the recipe or another output.
 type Clash { message: Text }
 
-fn keep_apart(first: Path, second: Path, message: Str) {
-  if io.is_same_file(first, second) { fail Clash { message } }
+// Fails if one file has two jobs. A device such as /dev/null keeps nothing, so it may have several.
+fn keep_apart(options: Options, cloth_path: Path, steps_path: Path) {
+  jobs = [
+    ("recipe", stat_recipe(options.recipe.path())),
+    ("cloth", io.stat(cloth_path)),
+    ("steps", io.stat(steps_path)),
+    ("facets", if options.facets { io.stat("/dev/stdout") } else { none }),
+  ]
+  for at, (job, stat) in jobs {
+    file = stat else continue
+    if file.kind == :char_device { continue }
+    for (other_job, other) in jobs[..at] {
+      if other is some(taken) and taken.is_same_file(file) {
+        fail Clash { message: "the {job} would be saved over the {other_job}" }
+      }
+    }
+  }
+}
+
+fn stat_recipe(path: Path?) -> io.Stat? {
+  if path is some(named) { return io.stat(named) }
+  if Stdin.stat_file() is :ok(redirected) { redirected } else { none }
 }
 
 fn read_recipe(path: Path?) -> Recipe {
@@ -44,10 +64,7 @@ fn run(options: Options) {
 
   cloth_path: Path = if options.cloth is some(file) { file.path() } else { "cloth.ppm" }
   steps_path: Path = if options.steps is some(file) { file.path() } else { "steps.svg" }
-  if options.recipe.path() is some(path) {
-    keep_apart(path, cloth_path, "the cloth would be saved over the recipe")
-    keep_apart(path, steps_path, "the steps would be saved over the recipe")
-  }
+  keep_apart(options, cloth_path, steps_path)
 
   var plan = read_recipe(options.recipe.path())
   if options.dip is some(dip) { plan.dip = dip }
@@ -57,7 +74,7 @@ fn run(options: Options) {
 
   // Two new files can only be compared once one of them exists.
   save_cloth(cloth_path, ppm)
-  keep_apart(cloth_path, steps_path, "the steps would be saved over the cloth")
+  keep_apart(options, cloth_path, steps_path)
   io.save_or_print(steps_path, add => add(svg))
 
   // The summary stays off standard output, where a picture may have gone.

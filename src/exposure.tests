@@ -55,6 +55,14 @@ test "a raw edge that's tucked into a fold, or buried between layers, is closed"
   expect open_edges("fold over 0,0 onto 40,0\nfold over right") == [20, 210, 400]
 }
 
+test "flaps that meet edge to edge are both open, whichever is folded first" {
+  folds = each(
+    "fold over 0,0 onto 200,0\nfold over 100%,0 onto 100,0",
+    "fold over 100%,0 onto 200,0\nfold over 0,0 onto 200,0",
+  )
+  expect open_edges(folds) == [0, 100, 300, 400]
+}
+
 test "a pinched edge is closed" {
   expect open_edges("pleat 4 from left\nblock both rectangle 0,0 10,100%") == [0, 200, 400]
 }

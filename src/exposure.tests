@@ -1,7 +1,7 @@
-import ./geometry { point }
+import ./geometry { Bounds, point }
 import ./model
 import ./samples { Move, Tenth, bundle_of }
-import ./stack { Fold }
+import ./stack { Fold, Way }
 
 // Which of these spots of the cloth are on an open face.
 fn open_faces(bundle: Bundle, xs: [F64]) -> List<F64> {
@@ -156,7 +156,10 @@ fn is_open_in_model(
 
   outside = place + outward * 0.25
   level = height_of(geometry.middle(facet.outline_on_cloth()), folds)
-  heights = model.pierced(bundle.stack.cloth, folds, outside).map(spot => height_of(spot, folds))
+
+  // Only a layer that lies across the edge can bury it. Each facet has a height of its own.
+  on_edge = heights_at(bundle.stack.cloth, folds, place - outward * 0.002)
+  heights = heights_at(bundle.stack.cloth, folds, outside).filter(height => on_edge.has(height))
   is_roofed = bundle.clamp.covers(:front, outside) or heights.any(height => height > level)
   is_floored = bundle.clamp.covers(:back, outside) or heights.any(height => height < level)
   not (is_roofed and is_floored)
@@ -173,6 +176,10 @@ fn is_wrapped(cloth: Point, folds: [Fold], facet: Facet, pin: Point) -> Bool? {
 fn height_of(spot: Point, folds: [Fold]) -> Int {
   followed = model.follow(spot, folds, doubt: 0.0) else panic("it has no doubts")
   followed.height
+}
+
+fn heights_at(cloth: Point, folds: [Fold], pin: Point) -> List<Int> {
+  model.pierced(cloth, folds, pin).map(spot => height_of(spot, folds))
 }
 
 // Whether some side comes near a place on an edge, without running along that edge.
@@ -247,12 +254,46 @@ test "open edges agree with the model, on thick bundles of crossed folds and tri
     "pleat 4 from top\ntriangles 45 from left\nblock both bar 0,0 100%,100% 18",
     "pleat 6 from top\ntriangles 60 from left\nblock front circle 0,100% 40",
     "pleat 3 from right\ntriangles 60 from bottom\nblock back circle 50%,50% 90",
+    "pleat 8 from top\nfold over 0,0 onto 300,0\nfold over 100%,0 onto 150,0",
     "fold over left\nfold over top\nfold under right\nfold over bottom\nfold over 0,0 onto 90,70",
   )
   plan = samples.plan_of("cloth 693 600\n{lines}")
   folds = plan.steps.flat_map(step => step.folds)
   (open, closed) = compare_edges(Bundle.new(plan.stack, plan.clamp), folds)
   expect open > 100 and closed > 100
+}
+
+// Returns all of a bundle's inlets after two more folds, in an order that depends only on the
+// cloth.
+fn inlets_after(take stack: Stack, first: Fold, second: Fold) -> List<Inlet> {
+  var folded = stack
+  folded.fold(first)
+  folded.fold(second)
+  bundle = Bundle.new(folded, Clamp {})
+  List
+    .filled_by(folded.layers.size, layer => bundle.inlets(layer, 7))
+    .flat_map(found => found)
+    .sorted_by(inlet => (inlet.spot.x, inlet.spot.y))
+}
+
+type InnerTenth = Int where 1 <= it <= 9
+
+test "flaps that don't overlap let in the same dye, whichever is folded first" (
+  moves: List<Move>,
+  meeting: InnerTenth,
+  ways: (Way, Way),
+) {
+  (stack, _) = samples.folded(moves.first_items(3))
+  Bounds { low, high } = stack.bounds()
+  seam = samples.place_in(stack, (meeting, 0)).x
+  gap = each(0.0, 0.1, 0.3)
+  left = samples.left_of((low.x + seam - gap) / 2.0, ways.0)
+  right = Fold {
+    crease: Line { origin: point((seam + high.x) / 2.0, 0), normal: point(1, 0) },
+    way: ways.1,
+  }
+
+  expect inlets_after(stack, left, right) == inlets_after(stack, right, left)
 }
 
 test "an edge is buried once what's around it reaches more than 0.25 mm past it" {

@@ -22,7 +22,7 @@
 ## Other rules
 - A crease that doesn't cross the bundle is a mistake. A block that misses it isn't.
 - An edge is closed if it's pinched, tucked inside another fold, or buried between layers or blocks
-  that reach more than 0.25 mm past it.
+  that reach more than 0.25 mm past it. Flaps that meet edge to edge don't close each other.
 - Cloth beside a pinch takes less dye, over a margin that's wider on the inner layers.
 - Cloth has no thickness when it's folded, and both sides of a layer take the same color.
 - A length is from 1 mm to 1 km, and a place is within 1 km. Places 0.001 mm apart count as one.

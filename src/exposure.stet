@@ -6,6 +6,9 @@ import ./stack { Facet, Stack }
 // Edges that are within this many millimeters, about the thickness of linen, count as flush.
 const flush = 0.25
 
+// This far from a side, a place is clear of the rim of any layer that ends there.
+const clear_of_rim = 4.0 * tolerance
+
 // How many layers lie between a spot and the nearer face of the bundle. Cloth is packed no tighter
 // below `deepest`, so counting stops there.
 pub const deepest = 32
@@ -16,6 +19,9 @@ data Edge { from: Point, to: Point, line: Line }
 
 // Returns the place that's `share` of the way along.
 fn Edge.at(self, share: F64) -> Point { @from + (@to - @from) * share }
+
+// Returns the place that's just inside the facet, from one on the edge.
+fn Edge.inside(self, place: Point) -> Point { place - @line.normal * clear_of_rim }
 
 // An edge where the cloth turns from one layer into another, around those between them.
 data Hinge { edge: Edge, back: Size, front: Size }
@@ -128,11 +134,33 @@ pub fn Bundle.depth(self, layer: Size, place: Point) -> Depth {
 // A spot of the cloth where dye gets in through an edge.
 pub data Inlet { spot: Point, depth: Depth }
 
+// Whether a block or a layer reaches past an edge at a place, on the side toward `face`. A layer
+// has to lie across the edge: a flap that only meets it is beside it, whichever is higher in the
+// stack.
+fn Bundle.overhangs(self, layer: Size, face: Face, edge: Edge, place: Point) -> Bool {
+  claim if not result {
+    not @clamp.covers(face, place + edge.line.normal * 0.25) and every other in 0..@edges.size {
+      if (if face == :front { other > layer } else { other < layer }) {
+        not (@has_cloth(other, edge.inside(place))
+          and @has_cloth(other, place + edge.line.normal * 0.25))
+      }
+    }
+  }
+
+  (inside, outside) = (edge.inside(place), place + edge.line.normal * flush)
+  (first, end) = if face == :front { (layer + 1, @edges.size) } else { (0, layer) }
+  for other in first..end {
+    if @has_cloth(other, outside) and @has_cloth(other, inside) { return true }
+  }
+
+  @clamp.covers(face, outside)
+}
+
 // An edge is closed where it's pinched, buried between layers or blocks that reach past it, or
 // tucked inside another fold.
 spec fn Bundle.is_edge_open(self, layer: Size, edge: Edge, place: Point) -> Bool {
   not @clamp.pinches(place)
-    and @is_open(layer, place + edge.line.normal * 0.25)
+    and not (@overhangs(layer, :front, edge, place) and @overhangs(layer, :back, edge, place))
     and every hinge in @hinges {
       if hinge.back < layer < hinge.front {
         not geometry.distance_to_segment(place, hinge.edge.from, hinge.edge.to) <= 0.25
@@ -172,10 +200,10 @@ pub fn Bundle.inlets(self, layer: Size, spacing: F64) -> List<Inlet> {
         continue
       }
 
-      if @is_open(layer, place + edge.line.normal * flush) {
+      if not (@overhangs(layer, :front, edge, place) and @overhangs(layer, :back, edge, place)) {
         spot = placement.to_cloth(place - edge.line.normal * tolerance)
         proof open_edge_found(self, layer, edge, share, spot)
-        inlets.push(Inlet { spot, depth: @depth(layer, place) })
+        inlets.push(Inlet { spot, depth: @depth(layer, edge.inside(place)) })
       }
     }
   }

@@ -263,17 +263,22 @@ test "open edges agree with the model, on thick bundles of crossed folds and tri
   expect open > 100 and closed > 100
 }
 
-// Returns all of a bundle's inlets after two more folds, in an order that depends only on the
-// cloth.
+// Returns all of a bundle's inlets after two more folds. No side is a multiple of their spacing, so
+// rounding can't change how many it has.
 fn inlets_after(take stack: Stack, first: Fold, second: Fold) -> List<Inlet> {
   var folded = stack
   folded.fold(first)
   folded.fold(second)
   bundle = Bundle.new(folded, Clamp {})
   List
-    .filled_by(folded.layers.size, layer => bundle.inlets(layer, 7))
+    .filled_by(folded.layers.size, layer => bundle.inlets(layer, 7.1234567))
     .flat_map(found => found)
-    .sorted_by(inlet => (inlet.spot.x, inlet.spot.y))
+}
+
+fn missing_from(inlets: [Inlet], wanted: [Inlet]) -> List<Inlet> {
+  wanted.filter(one => {
+    not inlets.any(other => other.depth == one.depth and (other.spot - one.spot).length() < 1e-6)
+  })
 }
 
 type InnerTenth = Int where 1 <= it <= 9
@@ -293,7 +298,8 @@ test "flaps that don't overlap let in the same dye, whichever is folded first" (
     way: ways.1,
   }
 
-  expect inlets_after(stack, left, right) == inlets_after(stack, right, left)
+  (one, other) = (inlets_after(stack, left, right), inlets_after(stack, right, left))
+  expect missing_from(one, other) == [] and missing_from(other, one) == []
 }
 
 test "an edge is buried once what's around it reaches more than 0.25 mm past it" {

@@ -170,6 +170,25 @@ test "flaps that lie side by side on a face are all dark" {
   expect tints("fold over 0,0 onto 90,0\nfold over 100%,0 onto 60,0") == [0.9, 0.9, 0.9]
 }
 
+test "flaps that meet over a facet's middle count as one layer" {
+  // The corners go to the middle, and then the new corners go behind. The bundle is four layers
+  // thick everywhere, so no cloth has more than one between it and a face.
+  text = svg(recipe.read("""
+    cloth 400 400
+    fold over 0,0 onto 200,200
+    fold over 400,0 onto 200,200
+    fold over 400,400 onto 200,200
+    fold over 0,400 onto 200,200
+    fold under 200,0 onto 200,200
+    fold under 0,100 onto 200,100
+    fold under 300,100 onto 100,100
+    fold under 100,300 onto 100,100
+    dip 1m
+    """))
+  expect attributes(text, "opened", "fill-opacity").sorted()
+    == List<Text>.filled(5, "0.80") + List<Text>.filled(12, "0.90")
+}
+
 test "a thick bundle pales all the way to where its layers stop being counted" {
   shades = tints("pleat 100 from left")
   expect shades == shades.reversed()

@@ -1,6 +1,8 @@
 import ./clamp { Clamp }
+import ./creases { Side }
 import ./model
 import ./samples { Move }
+import ./stack { Fold, Way }
 
 fn sheet(lines: Str) -> Text { svg(recipe.read("cloth 200 100\n{lines}\ndip 10m")) }
 
@@ -215,6 +217,45 @@ test "each facet is drawn in its place, and tinted by the layers over its middle
 
     depth = model.depth(stack.cloth, folds, spot) else continue
     expect (tint - 0.9 + 1.7 * F64(depth) / F64(drawn.size)).abs() < 0.006
+  }
+}
+
+// Returns the two folds that bring a bundle's opposite sides to meet in its middle.
+fn meeting_folds(bundle: Bounds, sides: [Side], way: Way) -> List<Fold> {
+  sides.map(side => Fold { crease: creases.along_side(bundle, side, 0.25), way })
+}
+
+// Returns the depths of a facet's cloth, on a ring of pins 0.01 mm around its middle.
+fn depths_around_middle(cloth: Point, folds: [Fold], facet: Facet) -> List<Int> {
+  pins = List.filled_by(72, at => {
+    angle = (5.0 * F64(at) + 0.37).to_radians()
+    geometry.middle(facet.outline) + point(angle.cos(), angle.sin()) * 0.01
+  })
+
+  pins.filter_map(pin => {
+    spots = model.pierced(cloth, folds, pin)
+    behind = try spots.find_where(spot => (spot - facet.placement.to_cloth(pin)).length() < 1e-6)
+    min(behind, spots.size - 1 - behind)
+  })
+}
+
+test "where other layers end at a facet's middle, it's tinted like some of its cloth there" (
+  moves: List<Move>,
+  ways: (Way, Way),
+) {
+  var (stack, folds) = samples.folded(moves.first_items(2))
+  for (sides, way) in [([Side.left, :right], ways.0), ([Side.top, :bottom], ways.1)] {
+    for fold in meeting_folds(stack.bounds(), sides, way) {
+      stack.fold(fold)
+      folds.push(fold)
+    }
+  }
+
+  drawn = tinted_middles(svg(Recipe { steps: [], stack, clamp: Clamp {}, dip: 1m }))
+  for layer, (_, tint) in drawn {
+    depths = depths_around_middle(stack.cloth, folds, stack.layers[layer])
+    if depths.size < 72 { continue }  // It's a sliver.
+    expect depths.any(depth => (tint - 0.9 + 1.7 * F64(depth) / F64(drawn.size)).abs() < 0.006)
   }
 }
 

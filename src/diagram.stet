@@ -104,7 +104,7 @@ fn opened_panel(plan: Recipe) -> Panel {
   bundle = Bundle.new(plan.stack, plan.clamp)
   thickness = min(layers.size, 2 * exposure.deepest + 1)
   facets: List<Html> = List.filled_by(layers.size, layer => {
-    depth = bundle.depth(layer, geometry.middle(layers[layer].outline))
+    depth = bundle.depth_beside(layer, geometry.middle(layers[layer].outline))
     view.opened_facet(layers[layer], 0.9 - 1.7 * F64(depth) / F64(thickness))
   })
 

@@ -131,6 +131,21 @@ pub fn Bundle.depth(self, layer: Size, place: Point) -> Depth {
   deepest
 }
 
+// Returns the depth right beside a place, on the side where that's greatest. It leaves out rims,
+// where `depth` would count flaps that only meet as if one lay on the other.
+pub fn Bundle.depth_beside(self, layer: Size, place: Point) -> Depth {
+  var greatest = 0
+  for degrees in [57.3, 147.3, 237.3, 327.3] {  // No usual crease runs at these angles.
+    angle = degrees.to_radians()
+    beside = place + geometry.point(angle.cos(), angle.sin()) * clear_of_rim
+    is_there = @edges.map(edges => edges.all(edge => edge.line.offset(beside) < 0.0))
+    (behind, in_front) = (is_there[..layer], is_there[layer + 1..])
+    greatest = max(greatest, min(behind.count(there => there), in_front.count(there => there)))
+  }
+
+  min(greatest, deepest)
+}
+
 // A spot of the cloth where dye gets in through an edge.
 pub data Inlet { spot: Point, depth: Depth }
 

@@ -21,6 +21,24 @@ test "each line of folds has a panel, before those for the blocks and the opened
   expect text.count("class='opened'") == 8
 }
 
+// Returns about how wide each title is drawn, at 0.6 of its size for each letter. Its size is the
+// style sheet's, if that gives one.
+fn title_widths(text: Str) -> List<F64> {
+  rule = text.lines().first_where(line => line.starts_with(".title ")) else panic("it has a rule")
+  text.lines().filter(line => line.starts_with(`<text class="title"`)).map(line => {
+    size = rule.cut_text("font-size: ").1?.cut('p').0
+      else line.cut_text(`font-size="`).1?.cut('"').0
+      else panic("a title has a size")
+    words = line.cut('>').1 else panic("its tag ends")
+    0.6 * numbers(size)[0] * F64(words.trim_suffix("</text>").char_count())
+  })
+}
+
+test "a long line's title stops short of the next panel" {
+  widths = title_widths(sheet("fold over 100%,100% across 33.33%,0 66.67%,100%"))
+  expect widths.size == 4 and widths.all(width => width < 300.0)
+}
+
 test "a crease is drawn across the cloth, with an arrow from its flap to where that lands" {
   text = sheet("fold under right")
   expect text.contains("<path class='crease under' d='M140,82 140,198'/>")

@@ -39,6 +39,14 @@ test "a long line's title stops short of the next panel" {
   expect widths.size == 4 and widths.all(width => width < 300.0)
 }
 
+test "every title fits its panel, and fills most of it if it had to shrink" (digits: u8, dip: u32) {
+  line = "fold over 0,0 onto 33.3{"3".repeat(digits)}%,0"
+  text = svg(recipe.read("cloth 200 100\n{line}\ndip {dip}s"))
+  widths = title_widths(text)
+  expect text.contains(">1. {line}<") and widths.all(width => width < 300.0)
+  expect widths[0] > min(0.6 * 12.5 * F64(line.size), 270.0)
+}
+
 test "a crease is drawn across the cloth, with an arrow from its flap to where that lands" {
   text = sheet("fold under right")
   expect text.contains("<path class='crease under' d='M140,82 140,198'/>")

@@ -1,7 +1,7 @@
 <style>
 text { font-family: sans-serif; fill: #17254f }
 .heading { font-size: 20px; font-weight: bold }
-.title { font-size: 12.5px; font-weight: bold }
+.title { font-weight: bold }
 .note { font-size: 12px; fill: #5d6580 }
 .paper { fill: #f7f5ef }
 .frame { fill: #fff; stroke: #ddd8c9 }

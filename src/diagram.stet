@@ -51,9 +51,10 @@ pub fn svg(plan: Recipe) -> Text {
 fn place(panel: Panel, at: Int) -> Html {
   x = 20 + at % panels_across * panel_width
   y = heading_height + at / panels_across * panel_height
+  title = "{at + 1}. {panel.title}"
   """
     <g transform="translate({x},{y})">
-    <text class="title" y="10">{at + 1}. {panel.title}</text>
+    <text class="title" y="10" font-size="{title_size(title).to_fixed(2)}">{title}</text>
     <text class="note" y="28">{panel.note}</text>
     <rect class="frame" y="38" width="{sketch.side}" height="{sketch.side}" rx="6"/>
     <svg y="38" width="{sketch.side}" height="{sketch.side}">
@@ -61,6 +62,11 @@ fn place(panel: Panel, at: Int) -> Html {
     </g>
 
     """
+}
+
+// Shrinks a long title to fit its panel. A letter is about 0.6 as wide as its size.
+fn title_size(title: Str) -> F64 {
+  min(12.5, F64(panel_width - 10) / (0.6 * F64(title.char_count())))
 }
 
 fn describe(stack: Stack) -> Text {

@@ -6,9 +6,13 @@ import ./stack { Fold, Way }
 
 fn sheet(lines: Str) -> Text { svg(recipe.read("cloth 200 100\n{lines}\ndip 10m")) }
 
+fn title_lines(text: Str) -> List<Str> {
+  text.lines().filter(line => line.starts_with(`<text class="title"`))
+}
+
 test "each line of folds has a panel, before those for the blocks and the opened cloth" {
   text = sheet("fold over left # twice\npleat 4 from top\nblock front circle 50%,50% 9")
-  titles = text.lines().filter_map(line => line.strip_prefix(`<text class="title" y="10">`))
+  titles = title_lines(text).filter_map(line => line.cut('>').1)
   expect titles.map(title => title.trim_suffix("</text>")) == [
     "1. fold over left",
     "2. pleat 4 from top",
@@ -21,14 +25,12 @@ test "each line of folds has a panel, before those for the blocks and the opened
   expect text.count("class='opened'") == 8
 }
 
-// Returns about how wide each title is drawn, at 0.6 of its size for each letter. Its size is the
-// style sheet's, if that gives one.
+// Returns about how wide each title is drawn, at 0.6 of its size for each letter.
 fn title_widths(text: Str) -> List<F64> {
-  rule = text.lines().first_where(line => line.starts_with(".title ")) else panic("it has a rule")
-  text.lines().filter(line => line.starts_with(`<text class="title"`)).map(line => {
-    size = rule.cut_text("font-size: ").1?.cut('p').0
-      else line.cut_text(`font-size="`).1?.cut('"').0
-      else panic("a title has a size")
+  // A size there would override a title's own.
+  expect text.contains(".title \{ font-weight: bold }")
+  title_lines(text).map(line => {
+    size = line.cut_text(`font-size="`).1?.cut('"').0 else panic("a title has a size")
     words = line.cut('>').1 else panic("its tag ends")
     0.6 * numbers(size)[0] * F64(words.trim_suffix("</text>").char_count())
   })

@@ -52,6 +52,9 @@ Inner layers are paler because the dye has farther to go: each layer over a spot
 So the outer few layers pale one after another. Deeper in, most of the dye comes from the edges, and
 a layer whose folds are open can be darker than a shallower one whose folds are tucked in.
 
+A pixel is judged by its middle, so a block that's narrower than a pixel's diagonal may not show, or
+stop the dye. For thin sticks on a large cloth, raise `--size`.
+
 ## What's proved
 
 Of the folded bundle:
@@ -82,11 +85,13 @@ and sums that the compiler couldn't prove safe are checked at run time.
 
 ## What's only tested
 
+- That a fold which crosses the bundle is accepted.
 - The geometry under those proofs: which points a crease moves, where each facet lies and which way
   up, what a block or a layer covers, how far away a block is, which pixel is at a place, and how long
   a diagonal step is. Folding is compared with a model that follows single points.
 - Which folds go around which layers, and that dye does get in at every open edge. Edges are compared
-  with maps made by hand, and with that model on crossed folds, triangles and random folds.
+  with maps made by hand, and with that model on crossed folds, triangles and random folds. Flaps
+  that lie side by side have the same open edges, whichever is folded first.
 - That dye goes on from where it gets in, and takes the easiest way.
 - That inner layers are paler, and not just never darker:
   - On four bundles of 25 to 32 facets, cloth that's far from any edge has exactly 2.5 mm to go for
@@ -97,4 +102,4 @@ and sums that the compiler couldn't prove safe are checked at run time.
   - On four bundles of eight layers, each layer is paler on average than the one outside it.
 - The SVG, including each block's place and size against the bundle, and the opened cloth's shades.
 - Reading recipes, pleats and triangles, the command line, that the picture is of the recipe and the
-  options that were given, and writing the files.
+  options that were given, and writing the files, each to a place of its own.

@@ -1,13 +1,13 @@
 // The folding steps, as an SVG sheet of panels.
 import markup
 import time
-import ./clamp { Shape }
+import ./clamp { Clamp, Shape }
 import ./exposure { Bundle }
 import ./geometry { Bounds, Point, point }
 import ./measures { size_text }
-import ./recipe { Recipe, Step }
+import ./recipe { Recipe }
 import ./sketch { View }
-import ./stack { Facet, Stack }
+import ./stack { Facet, Fold, Stack }
 
 const panels_across = 3
 const panel_width = 300
@@ -19,17 +19,24 @@ const style: Html = embed "diagram.html"
 data Panel { title: Text, note: Text, drawing: Html }
 
 pub fn svg(plan: Recipe) -> Text {
-  var panels = plan.steps.map(step => folding_panel(step))
-  panels.push(blocks_panel("blocks on the front", plan.stack, plan.stack.layers, plan.clamp.front))
-  panels.push(
-    blocks_panel(
-      "blocks on the back, seen through",
-      plan.stack,
-      plan.stack.layers.reversed(),
-      plan.clamp.back,
-    )
-  )
-  panels.push(opened_panel(plan))
+  var panels = List<Panel>(), stack = Stack.new(plan.cloth)
+  for step in plan.steps {
+    match step {
+      :fold(words, folds) => {
+        panels.push(folding_panel(words, folds, stack))
+        stack.refold(folds)
+      }
+      :block => {}
+      :dip(bath) => {
+        panels.push(blocks_panel("blocks on the front", stack, stack.layers, bath.clamp.front))
+        behind = stack.layers.reversed()
+        panels.push(
+          blocks_panel("blocks on the back, seen through", stack, behind, bath.clamp.back)
+        )
+        panels.push(opened_panel("dip for {time_text(bath.time)}, and open", stack))
+      }
+    }
+  }
 
   width = panels_across * panel_width + 20
   height = heading_height + panels.size.ceil_div(panels_across) * panel_height
@@ -38,7 +45,7 @@ pub fn svg(plan: Recipe) -> Text {
     <svg xmlns="http://www.w3.org/2000/svg" width="{width}" height="{height}" viewBox="0 0 {width} {height}">
     <title>Folding steps</title>
     {style}<rect class="paper" width="{width}" height="{height}"/>
-    <text class="heading" x="20" y="36">Folding {size_text(plan.stack.cloth)} of cloth</text>
+    <text class="heading" x="20" y="36">Folding {size_text(plan.cloth)} of cloth</text>
     <path class="crease over" d="M560,31h44"/><text class="note" x="612" y="35">fold over</text>
     <path class="crease under" d="M700,31h44"/><text class="note" x="752" y="35">fold under</text>
     {placed}</svg>
@@ -74,19 +81,19 @@ fn describe(stack: Stack) -> Text {
 }
 
 // Shows all of a step's creases, and which way its first flap goes.
-fn folding_panel(step: Step) -> Panel {
-  (first, layers) = (step.folds[0], step.before.layers[..])
+fn folding_panel(title: Str, folds: [Fold], stack: Stack) -> Panel {
+  (first, layers) = (folds[0], stack.layers[..])
   flap = layers
     .filter(facet => first.crease.has_ahead(facet.outline))
     .map(facet => first.crease.clip(facet.outline))
   grip = geometry.middle(flap.flat_map(part => part))
-  view = View.new(Bounds.around(step.before.bounds().corners() + [first.crease.mirror(grip)]))
+  view = View.new(Bounds.around(stack.bounds().corners() + [first.crease.mirror(grip)]))
 
   facets: List<Html> = layers.map(facet => view.facet(facet))
-  creases: List<Html> = step.folds.map(fold => view.crease(fold, layers))
+  creases: List<Html> = folds.map(fold => view.crease(fold, layers))
   Panel {
-    title: step.words,
-    note: describe(step.before),
+    title,
+    note: describe(stack),
     drawing: "{facets}{view.flap(flap)}{creases}{view.arrow(grip, first)}",
   }
 }
@@ -104,21 +111,17 @@ fn blocks_panel(title: Str, stack: Stack, layers: [Facet], shapes: [Shape]) -> P
 
 // Tints each facet by the layers that cover its middle. Its number in the stack wouldn't do, since
 // flaps may lie side by side.
-fn opened_panel(plan: Recipe) -> Panel {
-  view = View.new(Bounds { low: point(0, 0), high: plan.stack.cloth })
-  layers = plan.stack.layers[..]
-  bundle = Bundle.new(plan.stack, plan.clamp)
+fn opened_panel(title: Str, stack: Stack) -> Panel {
+  view = View.new(Bounds { low: point(0, 0), high: stack.cloth })
+  layers = stack.layers[..]
+  bundle = Bundle.new(stack, Clamp {})
   thickness = min(layers.size, 2 * exposure.deepest + 1)
   facets: List<Html> = List.filled_by(layers.size, layer => {
     depth = bundle.depth_beside(layer, geometry.middle(layers[layer].outline))
     view.opened_facet(layers[layer], 0.9 - 1.7 * F64(depth) / F64(thickness))
   })
 
-  Panel {
-    title: "dip for {time_text(plan.dip)}, and open",
-    note: "paler facets lay nearer the stack's middle",
-    drawing: "{facets}",
-  }
+  Panel { title, note: "paler facets lay nearer the stack's middle", drawing: "{facets}" }
 }
 
 // Writes 10m and 2h, and not 10m0s and 2h0m0s.

@@ -1,4 +1,4 @@
-import ./clamp { Clamp }
+import ./bath { Bath }
 import ./creases { Side }
 import ./model
 import ./samples { Move }
@@ -226,11 +226,17 @@ test "a thick bundle pales all the way to where its layers stop being counted" {
   expect shades[32..50].all(tint => tint == 0.06)
 }
 
+// Returns a recipe that makes these folds, and dips.
+fn dipped(cloth: Point, folds: [Fold]) -> Recipe {
+  steps = folds.map(fold => recipe.Step.fold("fold", [fold]))
+  Recipe { cloth, steps: steps + [:dip(Bath { cloth, folds, clamp: Clamp {}, time: 1m })] }
+}
+
 test "each facet is drawn in its place, and tinted by the layers over its middle" (
   moves: List<Move>,
 ) {
   (stack, folds) = samples.folded(moves)
-  drawn = tinted_middles(svg(Recipe { steps: [], stack, clamp: Clamp {}, dip: 1m }))
+  drawn = tinted_middles(svg(dipped(stack.cloth, folds)))
   expect drawn.size == stack.layers.size
 
   sides = stack.layers.flat_map(facet => geometry.sides(facet.outline))
@@ -279,7 +285,7 @@ test "where other layers end at a facet's middle, it's tinted like some of its c
     }
   }
 
-  drawn = tinted_middles(svg(Recipe { steps: [], stack, clamp: Clamp {}, dip: 1m }))
+  drawn = tinted_middles(svg(dipped(stack.cloth, folds)))
   for layer, (_, tint) in drawn {
     depths = depths_around_middle(stack.cloth, folds, stack.layers[layer])
     if depths.size < 72 { continue }  // It's a sliver.

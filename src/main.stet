@@ -3,7 +3,6 @@ import cli
 import io
 import system
 import ./diagram
-import ./exposure { Bundle }
 import ./grid { Grid, Span }
 import ./picture
 import ./recipe { Mistake, Recipe }
@@ -67,9 +66,9 @@ fn run(options: Options) {
   keep_apart(options, cloth_path, steps_path)
 
   var plan = read_recipe(options.recipe.path())
-  if options.dip is some(dip) { plan.dip = dip }
-  grid = Grid.new(plan.stack.cloth, options.size)
-  ppm = picture.ppm(Bundle.new(plan.stack, plan.clamp), grid, plan.dip)
+  if options.dip is some(time) { plan.set_times([time]) }
+  bath = plan.baths()[0]
+  ppm = picture.ppm(bath.bundle(), Grid.new(plan.cloth, options.size), bath.time)
   svg = diagram.svg(plan)
 
   // Two new files can only be compared once one of them exists.
@@ -78,8 +77,8 @@ fn run(options: Options) {
   io.save_or_print(steps_path, add => add(svg))
 
   // The summary stays off standard output, where a picture may have gone.
-  io.print_error(report.summary(plan.stack))
-  if options.facets { io.write_stdout(report.facet_table(plan.stack)) }
+  io.print_error(report.summary(bath.stack()))
+  if options.facets { io.write_stdout(report.facet_table(bath.stack())) }
 }
 
 fn main() -> u8 {

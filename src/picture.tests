@@ -1,3 +1,4 @@
+import ./bath { Bath }
 import ./geometry { point }
 import ./model
 import ./recipe
@@ -34,12 +35,12 @@ const windows: Str = embed "../examples/windows.txt"
 const halved: Text = "cloth 600 600\n" + "fold over left\nfold over top\n".repeat(3) + "dip 15m"
 
 // Returns the pixels that aren't pinched, by how many layers lie between them and the nearer face.
-fn loose_pixels_by_depth(plan: recipe.Recipe, grid: Grid) -> List<List<Int>> {
-  folds = plan.steps.flat_map(step => step.folds)
+fn loose_pixels_by_depth(bath: Bath, grid: Grid) -> List<List<Int>> {
+  folds = bath.folds
   var pixels = List<List<Int>>()
   for pixel in 0..grid.count() {
     followed = model.follow(grid.spot(pixel), folds) else continue
-    if plan.clamp.pinches(followed.place) { continue }
+    if bath.clamp.pinches(followed.place) { continue }
     depth = model.depth(grid.cloth, folds, grid.spot(pixel)) else continue
     pixels.grow_to(depth + 1, [])
     pixels[depth].push(pixel)
@@ -50,13 +51,13 @@ fn loose_pixels_by_depth(plan: recipe.Recipe, grid: Grid) -> List<List<Int>> {
 
 test "in a thick bundle, each of the four outer depths is darker than every one inside it" {
   set_time_limit(120s)
-  plan = recipe.read(each(lattice, snowflake, windows, halved[..]))
-  grid = Grid.new(plan.stack.cloth, 240)
-  bundle = Bundle.new(plan.stack, plan.clamp)
-  depths = loose_pixels_by_depth(plan, grid)
+  bath = recipe.read(each(lattice, snowflake, windows, halved[..])).baths()[0]
+  grid = Grid.new(bath.cloth, 240)
+  bundle = bath.bundle()
+  depths = loose_pixels_by_depth(bath, grid)
   expect depths.size >= 13
 
-  for dip in [1m, 5m, plan.dip, 1h, 4h] {
+  for dip in [1m, 5m, bath.time, 1h, 4h] {
     bytes = dyed(bundle, grid, dip)
     reds = depths.map(pixels => F64(pixels.sum(pixel => Int(bytes[3 * pixel]))) / F64(pixels.size))
     expect every outer in 0..4 { reds[outer + 1..].all(inner => reds[outer] < inner) }

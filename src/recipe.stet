@@ -1,6 +1,7 @@
 // Reads a recipe. It folds the cloth as it goes, since each line is measured on the bundle that the
 // lines above it have made.
 import time
+import ./bath { Bath }
 import ./clamp { Clamp, Shape }
 import ./creases { Side, TooNarrow, Triangle }
 import ./geometry { Bounds, Line, Point }
@@ -8,13 +9,28 @@ import ./measures { BadWord }
 import ./shade { Dip }
 import ./stack { Fold, Missed, Stack, Way }
 
-// One line's folds, and the bundle that they start from.
-pub data Step { words: Text, before: Stack, folds: List<Fold> }
+// A line of the recipe, after the cloth's.
+pub type Step = fold(words: Text, folds: List<Fold>) | block | dip(Bath)
 
-pub data Recipe { steps: List<Step>, stack: Stack, clamp: Clamp, dip: Dip }
+pub data Recipe { cloth: Point, steps: List<Step> }
 
-// What the lines so far have made.
-type Draft { steps: List<Step> = [], stack: Stack, clamp: Clamp = Clamp {}, dip: Dip? = none }
+pub fn Recipe.baths(self) -> List<Bath> {
+  @steps.filter_map(step => if step is :dip(bath) { bath } else { none })
+}
+
+// Takes a time for each dip, in order.
+pub fn Recipe.set_times(edit self, times: [Dip]) {
+  var done = 0
+  for edit step in @steps {
+    if edit step is :dip(bath) {
+      bath.time = times[done]
+      done += 1
+    }
+  }
+}
+
+// What the lines so far have made. `folds` are those that are in the stack.
+type Draft { steps: List<Step> = [], stack: Stack, folds: List<Fold> = [], clamp: Clamp = Clamp {} }
 
 // `line` is none if the mistake is something that the recipe leaves out.
 pub data Mistake { line: Int?, message: Text }
@@ -55,8 +71,11 @@ pub fn read(text: Str) -> Recipe fails Mistake {
   }
 
   done = draft else fail Mistake { line: none, message: Problem.no_cloth.message }
-  dip = done.dip else fail Mistake { line: none, message: Problem.no_dip.message }
-  Recipe { steps: done.steps, stack: done.stack, clamp: done.clamp, dip }
+  if done.steps.last() is not some(:dip(_)) {
+    fail Mistake { line: none, message: Problem.no_dip.message }
+  }
+
+  Recipe { cloth: done.stack.cloth, steps: done.steps }
 }
 
 fn begin(words: [Str]) -> Draft {
@@ -66,26 +85,26 @@ fn begin(words: [Str]) -> Draft {
 }
 
 fn Draft.follow(edit self, words: [Str]) {
-  if @dip is not none { fail Problem.after_dip }
+  if @steps.last() is some(:dip(_)) { fail Problem.after_dip }
 
   bundle = @stack.bounds()
   match words[0] {
     "cloth" => fail Problem.second_cloth
-    "fold" => @add_step(words, [read_fold(words[1..], bundle)])
-    "pleat" => @add_step(words, read_pleats(words[1..], bundle))
-    "triangles" => @add_step(words, read_triangles(words[1..], bundle))
+    "fold" => @add_folds(words, [read_fold(words[1..], bundle)])
+    "pleat" => @add_folds(words, read_pleats(words[1..], bundle))
+    "triangles" => @add_folds(words, read_triangles(words[1..], bundle))
     "block" => @add_block(words[1..], bundle)
-    "dip" => @dip = read_dip(words[1..].join(" "))
+    "dip" => @add_dip(read_dip(words[1..].join(" ")))
     else => fail Problem.unknown
   }
 }
 
-fn Draft.add_step(edit self, words: [Str], take folds: List<Fold>) {
+fn Draft.add_folds(edit self, words: [Str], take folds: List<Fold>) {
   if not (@clamp.front.is_empty() and @clamp.back.is_empty()) { fail Problem.fold_too_late }
 
-  before = @stack
   for fold in folds { @stack.fold(fold) }
-  @steps.push(Step { words: words.join(" "), before, folds })
+  @folds.extend(folds)
+  @steps.push(:fold(words.join(" "), folds))
 }
 
 fn read_fold(words: [Str], bundle: Bounds) -> Fold {
@@ -140,6 +159,7 @@ fn Draft.add_block(edit self, words: [Str], bundle: Bounds) {
   shape = read_shape(words[1..], bundle) else fail Problem.no_area
   if faces != "back" { @clamp.front.push(shape) }
   if faces != "front" { @clamp.back.push(shape) }
+  @steps.push(:block)
 }
 
 // Returns none for a shape that has no area.
@@ -161,6 +181,10 @@ fn read_shape(words: [Str], bundle: Bounds) -> Shape? {
 
 fn read_places(words: [Str], bundle: Bounds) -> List<Point> {
   words.map(word => measures.place(word, bundle))
+}
+
+fn Draft.add_dip(edit self, time: Dip) {
+  @steps.push(:dip(Bath { cloth: @stack.cloth, folds: @folds, clamp: @clamp, time }))
 }
 
 fn read_dip(word: Str) -> Dip {

@@ -6,9 +6,10 @@ fn outcome(lines: Str) -> Text {
     return "{mistake.line else 0}: {mistake.message}"
   }
 
-  bounds = recipe.stack.bounds()
+  stack = recipe.baths()[0].stack()
+  bounds = stack.bounds()
   corner = "{measures.tenths(bounds.low.x)},{measures.tenths(bounds.low.y)}"
-  "{recipe.stack.layers.size} in {measures.size_text(bounds.extent())} at {corner}"
+  "{stack.layers.size} in {measures.size_text(bounds.extent())} at {corner}"
 }
 
 expect outcome("") == "1 in 400 x 200 mm at 0,0"
@@ -36,7 +37,7 @@ expect outcome("cloth 1 1") == "2: a recipe has only one cloth"
 expect outcome("iron") == "2: {Problem.unknown.message}"
 expect read("# Nothing yet.") fails Mistake { line: none, .. }
 expect read("fold over left") fails Mistake { line: 1, .. }
-expect read("\u{feff}cloth 3 4\ndip 1m").stack.cloth == point(3, 4)
+expect read("\u{feff}cloth 3 4\ndip 1m").cloth == point(3, 4)
 
 test "blocks are measured on the folded bundle, and go on the faces that they name" {
   recipe = read("""
@@ -48,8 +49,8 @@ test "blocks are measured on the folded bundle, and go on the faces that they na
     dip 1m
     """)
   square = Shape.polygon([point(200, 0), point(210, 0), point(210, 10), point(200, 10)])
-  expect recipe.clamp.front == [:circle(point(300, 100), 20), square]
-  expect recipe.clamp.back == [:ring(point(200, 0), 5, 8), square]
+  expect recipe.baths()[0].clamp.front == [:circle(point(300, 100), 20), square]
+  expect recipe.baths()[0].clamp.back == [:ring(point(200, 0), 5, 8), square]
 }
 
 expect outcome("block both bar 0,0 9,9 3\nfold over left") == "3: the folds come before the blocks"
@@ -61,7 +62,7 @@ test "a block needs an area" {
   expect outcome("block both {shape}") == "2: the block has no area"
 }
 
-expect read("cloth 3 4\ndip 1h 30m").dip == 90m
+expect read("cloth 3 4\ndip 1h 30m").baths()[0].time == 90m
 expect read("cloth 3 4") fails Mistake { line: none, message: "a recipe ends with: dip TIME" }
 expect outcome("dip 5m") == "3: nothing comes after the dip"
 expect outcome(each("dip", "dip 10", "dip -1m")).starts_with("2: expected a time such as 90s")

@@ -1,7 +1,8 @@
 // Folded cloths for the other modules' tests.
+import ./bath { Bath }
 import ./exposure { Bundle }
 import ./geometry { Line, Point, point }
-import ./recipe { Recipe }
+import ./recipe
 import ./stack { Fold, Stack, Way }
 
 pub type Tenth = Int where 0 <= it <= 10
@@ -39,11 +40,12 @@ pub fn left_of(x: F64, way: Way) -> Fold {
 }
 
 // Takes a recipe without its dip.
-pub fn plan_of(text: Str) -> Recipe {
-  recipe.read("{text}\ndip 1m") catch mistake { panic("the sample is wrong: {mistake.message}") }
+pub fn bath_of(text: Str) -> Bath {
+  plan = recipe.read("{text}\ndip 1m") catch mistake {
+    panic("the sample is wrong: {mistake.message}")
+  }
+
+  plan.baths()[0]
 }
 
-pub fn bundle_of(text: Str) -> Bundle {
-  plan = plan_of(text)
-  Bundle.new(plan.stack, plan.clamp)
-}
+pub fn bundle_of(text: Str) -> Bundle { bath_of(text).bundle() }

@@ -34,10 +34,10 @@ test "each layer of a thick bundle adds 2.5 mm, and an edge can only shorten the
       15,
     ),
   )
-  plan = samples.plan_of(lines)
-  (stack, folds) = (plan.stack, plan.steps.flat_map(step => step.folds))
+  bath = samples.bath_of(lines)
+  (stack, folds) = (bath.stack(), bath.folds)
   grid = Grid.new(stack.cloth, 200)
-  bundle = Bundle.new(stack, plan.clamp)
+  bundle = bath.bundle()
   sides = stack.layers.flat_map(facet => geometry.sides(facet.outline))
   areas = stack.layers.map(facet => geometry.area(facet.outline))
   is_flush = areas.all(area => (area - areas[0]).abs() < 1.0)

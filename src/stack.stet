@@ -179,3 +179,10 @@ pub fn Stack.fold(edit self, fold: Fold) {
     :under => moving.reversed() + staying
   }
 }
+
+// Makes folds that a stack like this one has taken before.
+pub fn Stack.refold(edit self, folds: [Fold]) {
+  for fold in folds {
+    @fold(fold) catch _ { panic("the crease crossed the bundle before") }
+  }
+}

@@ -1,0 +1,17 @@
+// One dip of the cloth: how it's folded and clamped, and for how long.
+import ./clamp { Clamp }
+import ./exposure { Bundle }
+import ./geometry { Point }
+import ./shade { Dip }
+import ./stack { Fold, Stack }
+
+// This keeps the folds and not the facets that they make, which would take far more memory.
+pub data Bath { cloth: Point, folds: List<Fold>, clamp: Clamp, time: Dip }
+
+pub fn Bath.stack(self) -> Stack {
+  var stack = Stack.new(@cloth)
+  stack.refold(@folds)
+  stack
+}
+
+pub fn Bath.bundle(self) -> Bundle { Bundle.new(@stack(), @clamp) }

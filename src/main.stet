@@ -68,7 +68,7 @@ fn run(options: Options) {
   var plan = read_recipe(options.recipe.path())
   if options.dip is some(time) { plan.set_times([time]) }
   bath = plan.baths()[0]
-  ppm = picture.ppm(bath.bundle(), Grid.new(plan.cloth, options.size), bath.time)
+  ppm = picture.ppm([bath], Grid.new(plan.cloth, options.size))
   svg = diagram.svg(plan)
 
   // Two new files can only be compared once one of them exists.

@@ -1,20 +1,47 @@
 // The opened cloth, as a picture, and the rules that its file keeps.
-import ./exposure { Bundle }
+import parallel
+import ./bath { Bath }
 import ./grid { Grid }
 import ./linen
-import ./shade { Dip }
+import ./shade { Total }
 import ./soaking
 
-// Returns the red, green and blue of each pixel, row by row.
-fn dyed(bundle: Bundle, grid: Grid, dip: Dip) -> List<u8> {
-  shade.colors(soaking.patches(bundle, grid), dip)
+// The dye that one dip gives a pixel of fresh cloth.
+spec fn dose_from(bath: Bath, grid: Grid, pixel: Int) -> Int {
+  shade.dose(soaking.patches(bath.bundle(), grid)[pixel], bath.time)
 }
 
-pub fn ppm(bundle: Bundle, grid: Grid, dip: Dip) -> List<u8> {
-  claim result.size == header(grid).size + 3 * grid.count()
-  claim if dyed(bundle, grid, dip) returns samples { result == header(grid) + samples }
+// Adds up each pixel's dye. Only one dip's patches are in memory at a time.
+fn totals(baths: [Bath], grid: Grid) -> List<Total> {
+  claim result.size == grid.count()
+  claim every pixel, total in result { total == baths.sum(bath => dose_from(bath, grid, pixel)) }
 
-  concat(["P6\n{grid.columns} {grid.rows}\n255\n", dyed(bundle, grid, dip)])
+  var sums = List<Total>.filled(grid.count(), 0)
+  for bath in baths {
+    patches = soaking.patches(bath.bundle(), grid)
+    sums =
+      parallel.filled_by(grid.count(), pixel => sums[pixel] + shade.dose(patches[pixel], bath.time))
+  }
+
+  sums
+}
+
+fn light_at(grid: Grid, pixel: Int) -> shade.Share {
+  shade.light_of(F32(linen.slub(grid.spot(pixel))))
+}
+
+// Returns the red, green and blue of each pixel, row by row.
+fn dyed(baths: [Bath], grid: Grid) -> List<u8> {
+  dye = totals(baths, grid)
+  lights = parallel.filled_by(grid.count(), pixel => light_at(grid, pixel))
+  parallel.filled_by(3 * grid.count(), at => shade.color_byte(at, dye[at / 3], lights[at / 3]))
+}
+
+pub fn ppm(baths: [Bath], grid: Grid) -> List<u8> {
+  claim result.size == header(grid).size + 3 * grid.count()
+  claim if dyed(baths, grid) returns samples { result == header(grid) + samples }
+
+  concat(["P6\n{grid.columns} {grid.rows}\n255\n", dyed(baths, grid)])
 }
 
 spec fn header(grid: Grid) -> [u8] {
@@ -32,82 +59,74 @@ spec fn sample(file: [u8], grid: Grid, at: Int) -> Int {
 spec fn bare_linen(grid: Grid, at: Size) -> Int {
   claim [226, 222, 212][at % 3] <= result <= [243, 239, 228][at % 3]
 
-  [243, 239, 228][at % 3] * shade.light_of(F32(linen.slub(grid.spot(at / 3)))) / 1024
+  [243, 239, 228][at % 3] * light_at(grid, at / 3) / 1024
 }
 
-// Dipping for longer never raises the red, green or blue of any pixel.
-pub proof fn longer_is_never_paler(bundle: Bundle, grid: Grid, brief: Dip, long: Dip) {
-  require brief <= long
-
-  claim if ppm(bundle, grid, brief) returns first and ppm(bundle, grid, long) returns second {
-    every at in 0..3 * grid.count() { sample(second, grid, at) <= sample(first, grid, at) }
+// Lengthening any of the dips never raises the red, green or blue of any pixel.
+pub proof fn longer_is_never_paler(brief: [Bath], long: [Bath], grid: Grid, at: Size) {
+  require at < 3 * grid.count(), long.size == brief.size
+  require every dip, bath in brief {
+    identical(long[dip], Bath { ..bath, time: long[dip].time }) and bath.time <= long[dip].time
   }
 
-  patches = soaking.patches(bundle, grid)
-  prove every at in 0..3 * patches.size {
-    shade.color_byte(patches, at, long) <= shade.color_byte(patches, at, brief)
-  } by {
-    shade.longer_is_never_paler(patches, at, brief, long)
+  claim if ppm(brief, grid) returns first and ppm(long, grid) returns second {
+    sample(second, grid, at) <= sample(first, grid, at)
   }
 }
 
-// However long the dip, a fully clamped pixel is bare linen. After no dip, every pixel is.
-pub proof fn clamped_stays_undyed(bundle: Bundle, grid: Grid, dip: Dip) {
-  claim if ppm(bundle, grid, dip) returns file {
-    every at in 0..3 * grid.count() {
-      if dip == 0s or soaking.is_fully_clamped(bundle, grid.spot(at / 3)) {
-        sample(file, grid, at) == bare_linen(grid, at)
-      }
-    }
+// Whether a dip takes no time, or has a pixel fully clamped.
+spec fn keeps_dry(bath: Bath, grid: Grid, pixel: Int) -> Bool {
+  bath.time == 0s or soaking.is_fully_clamped(bath.bundle(), grid.spot(pixel))
+}
+
+// However long the dips, a pixel that's fully clamped in all of them is bare linen.
+pub proof fn clamped_stays_undyed(baths: [Bath], grid: Grid, at: Size) {
+  require at < 3 * grid.count(), every bath in baths { keeps_dry(bath, grid, at / 3) }
+
+  claim if ppm(baths, grid) returns file { sample(file, grid, at) == bare_linen(grid, at) }
+}
+
+// Whether a dip's own bundle has an unpinched way from an open face or edge to a pixel, which is
+// short enough for the dye to come in that dip's own time.
+spec fn reaches(bath: Bath, grid: Grid, pixel: u32) -> Bool {
+  any distance: F64 {
+    soaking.has_way_from_vat(bath.bundle(), grid, pixel, distance)
+      and shade.is_in_reach(distance, bath.time)
   }
 }
 
-// A pixel that isn't bare linen has an unpinched way back to an open face or edge, which is short
-// enough for the dye to have come in the time.
-pub proof fn dye_comes_from_the_vat(bundle: Bundle, grid: Grid, dip: Dip) {
-  claim if ppm(bundle, grid, dip) returns file {
-    every at in 0..3 * grid.count() {
-      if sample(file, grid, at) != bare_linen(grid, at) {
-        any distance: F64 {
-          soaking.has_way_from_vat(bundle, grid, u32(at / 3), distance)
-            and shade.is_in_reach(distance, dip)
-        }
-      }
-    }
+// A pixel that isn't bare linen was reached by one of the dips.
+pub proof fn dye_comes_from_the_vat(baths: [Bath], grid: Grid, at: Size) {
+  require at < 3 * grid.count()
+
+  claim if ppm(baths, grid) returns file and sample(file, grid, at) != bare_linen(grid, at) {
+    any bath in baths { reaches(bath, grid, u32(at / 3)) }
   }
 }
 
-// An open face that's clear of any pinch is dyed within a second, and deep blue in ten minutes.
-pub proof fn open_face_takes_dye(bundle: Bundle, grid: Grid, dip: Dip, at: Size) {
-  require at < 3 * grid.count(), soaking.is_open_and_loose(bundle, grid.spot(at / 3))
+// In any dip, an open face that's clear of any pinch is dyed within a second, and deep blue in ten
+// minutes.
+pub proof fn open_face_takes_dye(baths: [Bath], dip: Size, grid: Grid, at: Size) {
+  require at < 3 * grid.count(), dip < baths.size
+  require soaking.is_open_and_loose(baths[dip].bundle(), grid.spot(at / 3))
 
-  claim if ppm(bundle, grid, dip) returns file {
-    (dip < 1s or sample(file, grid, at) < bare_linen(grid, at))
-      and (dip < 10m or sample(file, grid, at) <= [32, 56, 107][at % 3])
+  claim if ppm(baths, grid) returns file {
+    (baths[dip].time < 1s or sample(file, grid, at) < bare_linen(grid, at))
+      and (baths[dip].time < 10m or sample(file, grid, at) <= [32, 56, 107][at % 3])
   }
-
-  shade.surface_takes_dye(soaking.patches(bundle, grid), at, dip)
 }
 
-// A pixel is at its darkest on an open face. No way of folding it inside, or of clamping it, gives
-// the same pixel more dye in the same time.
-pub proof fn inside_is_never_darker(
-  outside: Bundle,
-  inside: Bundle,
-  grid: Grid,
-  dip: Dip,
-  at: Size,
-) {
-  require at < 3 * grid.count(), soaking.is_open_and_loose(outside, grid.spot(at / 3))
+// A pixel is at its darkest on an open face. No way of folding it inside, or of clamping it, in any
+// of the dips, gives the same pixel more dye in the same times.
+pub proof fn inside_is_never_darker(outside: [Bath], inside: [Bath], grid: Grid, at: Size) {
+  require at < 3 * grid.count(), inside.size == outside.size
+  require every dip, bath in outside {
+    identical(inside[dip], bath)
+      or (inside[dip].time == bath.time
+        and soaking.is_open_and_loose(bath.bundle(), grid.spot(at / 3)))
+  }
 
-  claim if ppm(outside, grid, dip) returns first and ppm(inside, grid, dip) returns second {
+  claim if ppm(outside, grid) returns first and ppm(inside, grid) returns second {
     sample(first, grid, at) <= sample(second, grid, at)
   }
-
-  shade.farther_is_never_darker(
-    soaking.patches(outside, grid),
-    soaking.patches(inside, grid),
-    at,
-    dip,
-  )
 }

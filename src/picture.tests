@@ -1,16 +1,19 @@
-import ./bath { Bath }
+import ./clamp
 import ./geometry { point }
 import ./model
 import ./recipe
-import ./samples { bundle_of }
+import ./samples { Move, bath_of }
+import ./shade { Dip }
+
+fn Bath.lasting(self, time: Dip) -> Bath { Bath { ..self, time } }
 
 // Returns the average red of each layer, from the back to the front. More red is paler.
-fn paleness(bundle: Bundle, dip: Dip) -> List<Int> {
-  grid = Grid.new(bundle.stack.cloth, 160)
-  bytes = dyed(bundle, grid, dip)
-  var reds = List.filled(bundle.stack.layers.size, List<Int>())
+fn paleness(bath: Bath) -> List<Int> {
+  (stack, grid) = (bath.stack(), Grid.new(bath.cloth, 160))
+  bytes = dyed([bath], grid)
+  var reds = List.filled(stack.layers.size, List<Int>())
   for pixel in 0..grid.count() {
-    reds[bundle.stack.layer_of(grid.spot(pixel))].push(Int(bytes[3 * pixel]))
+    reds[stack.layer_of(grid.spot(pixel))].push(Int(bytes[3 * pixel]))
   }
 
   reds.map(layer => layer.sum() / layer.size)
@@ -23,7 +26,7 @@ test "layers get paler from each face toward the middle" {
     "pleat 2 from top\ntriangles 45 from left",
     "pleat 4 from top\npleat 2 from left\nblock both circle 50%,50% 20",
   )
-  layers = paleness(bundle_of("cloth 480 480\n{folds}"), 5m)
+  layers = paleness(bath_of("cloth 480 480\n{folds}").lasting(5m))
   expect layers.size == 8
   expect every depth in 0..3 { layers[depth] < layers[depth + 1] }
   expect every depth in 0..3 { layers[7 - depth] < layers[6 - depth] }
@@ -53,21 +56,20 @@ test "in a thick bundle, each of the four outer depths is darker than every one 
   set_time_limit(120s)
   bath = recipe.read(each(lattice, snowflake, windows, halved[..])).baths()[0]
   grid = Grid.new(bath.cloth, 240)
-  bundle = bath.bundle()
   depths = loose_pixels_by_depth(bath, grid)
   expect depths.size >= 13
 
   for dip in [1m, 5m, bath.time, 1h, 4h] {
-    bytes = dyed(bundle, grid, dip)
+    bytes = dyed([bath.lasting(dip)], grid)
     reds = depths.map(pixels => F64(pixels.sum(pixel => Int(bytes[3 * pixel]))) / F64(pixels.size))
     expect every outer in 0..4 { reds[outer + 1..].all(inner => reds[outer] < inner) }
   }
 }
 
 test "a clamped circle opens as one bare circle in each layer, and the rest is dyed" {
-  bundle = bundle_of("cloth 200 200\nfold over left\nfold over top\nblock both circle 30,40 20")
-  grid = Grid.new(bundle.stack.cloth, 50)
-  (before, after) = (dyed(bundle, grid, 0s), dyed(bundle, grid, 1h))
+  bath = bath_of("cloth 200 200\nfold over left\nfold over top\nblock both circle 30,40 20")
+  grid = Grid.new(bath.cloth, 50)
+  (before, after) = (dyed([bath.lasting(0s)], grid), dyed([bath.lasting(1h)], grid))
   expect before.all(byte => byte > 200)
 
   centers = [point(70, 60), point(130, 60), point(70, 140), point(130, 140)]
@@ -83,12 +85,66 @@ test "a clamped circle opens as one bare circle in each layer, and the rest is d
 }
 
 test "a block that's cut to fit a triangle leaves no dye along the folds" {
-  bundle = bundle_of("""
+  bath = bath_of("""
     cloth 80 80
     pleat 2 from top
     triangles 45 from left
     block both polygon 100%,100% 100%,0 0,100%
     """)
-  grid = Grid.new(bundle.stack.cloth, each(20, 21))
-  expect dyed(bundle, grid, 24h) == dyed(bundle, grid, 0s)
+  grid = Grid.new(bath.cloth, each(20, 21))
+  expect dyed([bath.lasting(24h)], grid) == dyed([bath.lasting(0s)], grid)
+}
+
+test "on an open face, two dips match one that's four times as long" (micros: u32) {
+  flat = bath_of("cloth 90 60")
+  (grid, time) = (Grid.new(flat.cloth, 12), each(10m, 1us * Int(micros)))
+  (twice, once) =
+    (dyed([flat.lasting(time), flat.lasting(time)], grid), dyed([flat.lasting(time * 4)], grid))
+  expect every at, byte in twice { (Int(byte) - Int(once[at])).abs() <= 1 }
+}
+
+test "repeated dips darken the cloth that one reaches, and creep no farther" {
+  bath = bath_of("cloth 400 80\npleat 5 from left").lasting(16s)
+  grid = Grid.new(bath.cloth, 100)
+  (bare, once, often) = (dyed([], grid), dyed([bath], grid), dyed(List.filled(20, bath), grid))
+
+  // The dye goes 4 mm, and the second and third pleats are 2.5 and 5 mm in.
+  (second, third) = (3 * Int(grid.pixel(point(121, 41))), 3 * Int(grid.pixel(point(201, 41))))
+  expect often[second] < once[second] < bare[second]
+  expect often[third] == bare[third]
+  expect dyed([bath.lasting(64s)], grid)[third] < bare[third]
+}
+
+// A dip of the sample cloth, with a circle pinched at a place in the bundle.
+data Sample { moves: List<Move>, circle: (samples.Tenth, samples.Tenth), seconds: u8 }
+
+fn Sample.bath(self) -> Bath {
+  (stack, folds) = samples.folded(@moves.first_items(3))
+  block = clamp.Shape.circle(samples.place_in(stack, @circle), 25)
+  Bath {
+    cloth: stack.cloth,
+    folds,
+    clamp: clamp.Clamp { front: [block], back: [block] },
+    time: 1s * Int(@seconds),
+  }
+}
+
+test "a dip never pales the cloth, and leaves what it pinches just as it was" (
+  earlier: [Sample; 2],
+  last: Sample,
+) {
+  (baths, bath) = (earlier.map(sample => sample.bath()), last.bath())
+  grid = Grid.new(bath.cloth, 12)
+  (before, after) = (dyed(baths, grid), dyed(baths + [bath], grid))
+  for at, byte in after {
+    expect byte <= before[at]
+    followed = model.follow(grid.spot(at / 3), bath.folds) else continue
+    if bath.clamp.pinches(followed.place) { expect byte == before[at] }
+  }
+}
+
+test "neither the order of the dips nor a dip of 0s changes the cloth" (dips: [Sample; 3]) {
+  (a, b, c) = (dips[0].bath(), dips[1].bath(), dips[2].bath())
+  grid = Grid.new(a.cloth, 12)
+  expect dyed([a, b, c], grid) == dyed([c, a, b.lasting(0s), b], grid)
 }

@@ -1,6 +1,6 @@
-// Turns a patch of cloth and a dipping time into a color. This works in whole numbers, so that no
-// rounding can make a longer dip paler.
-import parallel
+// Turns a patch of cloth and a dipping time into a dose of dye, and a total of doses into a color.
+// This works in whole numbers, so that no rounding can make a longer dip paler, or make the order
+// of the dips matter.
 import ./soaking { Patch }
 
 pub type Dip = Duration where it >= 0s, "can't be negative"
@@ -13,7 +13,10 @@ const whole = 1024
 pub type Share = Int where 0 <= it <= whole
 
 type Uptake = Int where 0 <= it <= 2 * whole
-type Dose = Int where 0 <= it <= 1 << 31
+pub type Dose = Int where 0 <= it <= 1 << 31
+
+// The doses of all the dips. It has room for two billion of the largest.
+pub type Total = Int where 0 <= it <= 1 << 62
 
 // How one of red, green and blue goes from bare linen to the deepest indigo. It's halfway there at
 // `half_dose`. Red goes first and blue last, so a little dye is sky blue and not gray.
@@ -41,8 +44,12 @@ fn dose_at(wet: Share, uptake: Uptake, reach: Reach) -> Dose {
   wet * wet * wet * uptake / (whole * whole) * reach / (whole * whole)
 }
 
-fn dose(patch: Patch, reach: Reach) -> Dose {
+pub fn dose(patch: Patch, dip: Dip) -> Dose {
+  // Beyond the dye's reach there's none.
+  claim if not (patch.distance is some(distance) and is_in_reach(distance, dip)) { result == 0 }
+
   distance = patch.distance else return 0
+  reach = reach_after(dip)
   dose_at(wetness(micrometers(distance), reach), uptake_of(patch), reach)
 }
 
@@ -53,9 +60,13 @@ fn uptake_of(patch: Patch) -> Uptake {
   (F64(patch.uptake) * F64(whole)).to_int_clamped(0, 2 * whole)
 }
 
-// `light` is the share of the light that the threads give back.
-fn level(channel: Channel, dose: Dose, light: Share) -> u8 {
-  left = (channel.bare - channel.deepest) * channel.half_dose / (channel.half_dose + dose)
+// Returns sample `at` of a picture, which is a red, a green or a blue. `light` is the share of the
+// light that the threads give back.
+pub fn color_byte(at: Size, total: Total, light: Share) -> u8 {
+  claim if total == 0 { result == [243, 239, 228][at % 3] * light / 1024 }
+
+  channel = Channel.all[at % 3]
+  left = (channel.bare - channel.deepest) * channel.half_dose / (channel.half_dose + total)
   u8((channel.deepest + left) * light / whole)
 }
 
@@ -65,33 +76,18 @@ pub fn light_of(slub: F32) -> Share {
   (990.0 + 34.0 * F64(slub)).to_int_clamped(0, whole)
 }
 
-// Returns the red, green and blue of each patch in turn.
-pub fn colors(patches: [Patch], dip: Dip) -> List<u8> {
-  claim result.size == 3 * patches.size
-  claim every at, byte in result { byte == color_byte(patches, at, dip) }
+pub proof fn more_is_never_paler(at: Size, less: Total, more: Total, light: Share) {
+  require less <= more
 
-  parallel.filled_by(3 * patches.size, at => color_byte(patches, at, dip))
+  claim color_byte(at, more, light) <= color_byte(at, less, light)
 }
 
-pub fn color_byte(patches: [Patch], at: Size, dip: Dip) -> u8 {
-  require at < 3 * patches.size
+pub proof fn longer_gives_more(patch: Patch, brief: Dip, long: Dip) {
+  require brief <= long
 
-  // Beyond the dye's reach, the linen is bare.
-  claim if not (patches[at / 3].distance is some(distance) and is_in_reach(distance, dip)) {
-    result == [243, 239, 228][at % 3] * light_of(patches[at / 3].slub) / 1024
-  }
-
-  patch = patches[at / 3]
-  level(Channel.all[at % 3], dose(patch, reach_after(dip)), light_of(patch.slub))
-}
-
-pub proof fn longer_is_never_paler(patches: [Patch], at: Size, brief: Dip, long: Dip) {
-  require at < 3 * patches.size, brief <= long
-
-  claim color_byte(patches, at, long) <= color_byte(patches, at, brief)
+  claim dose(patch, brief) <= dose(patch, long)
 
   // More time gives more reach, which makes the patch wetter and its dose larger.
-  patch = patches[at / 3]
   (near, far) = (reach_after(brief), reach_after(long))
   if patch.distance is some(millimeters) {
     distance = micrometers(millimeters)
@@ -105,32 +101,28 @@ proof fn dose_grows(damp: Share, wet: Share, uptake: Uptake, near: Reach, far: R
   claim dose_at(damp, uptake, near) <= dose_at(wet, uptake, far)
 }
 
-pub proof fn surface_takes_dye(patches: [Patch], at: Size, dip: Dip) {
-  require at < 3 * patches.size
-  require patches[at / 3].is_at_surface(), 0.64 <= patches[at / 3].uptake <= 1.36
-  require patches[at / 3].slub >= -1.0
+pub proof fn surface_takes_dye(patch: Patch, dip: Dip, at: Size, total: Total, light: Share) {
+  require patch.is_at_surface(), 0.64 <= patch.uptake <= 1.36
+  require total >= dose(patch, dip), light >= 955
 
-  claim if dip >= 1s { color_byte(patches, at, dip) < color_byte(patches, at, 0s) }
-  claim if dip >= 10m { color_byte(patches, at, dip) <= [32, 56, 107][at % 3] }
+  claim if dip >= 1s { color_byte(at, total, light) < color_byte(at, 0, light) }
+  claim if dip >= 10m { color_byte(at, total, light) <= [32, 56, 107][at % 3] }
 
-  patch = patches[at / 3]
   reach = reach_after(dip)
   prove uptake_of(patch) >= 650
   prove patch.distance is some(distance) and micrometers(distance) == 0
-  prove if dip >= 1s { reach >= 1000 and dose(patch, reach) >= 600 }
-  prove if dip >= 10m { reach >= 24_494 and dose(patch, reach) >= 15_500 }
+  prove if dip >= 1s { reach >= 1000 and dose(patch, dip) >= 600 }
+  prove if dip >= 10m { reach >= 24_494 and dose(patch, dip) >= 15_500 }
 }
 
-// The same threads are never darker for being farther from the vat, or more squeezed.
-pub proof fn farther_is_never_darker(outer: [Patch], inner: [Patch], at: Size, dip: Dip) {
-  require at < 3 * outer.size, inner.size == outer.size
-  require is_as_near(outer[at / 3], inner[at / 3])
-  require 0.0 <= outer[at / 3].uptake <= 2.0, not inner[at / 3].uptake > outer[at / 3].uptake
-  require identical(inner[at / 3].slub, outer[at / 3].slub)
+// The same threads never take more dye for being farther from the vat, or more squeezed.
+pub proof fn farther_gives_less(near: Patch, far: Patch, dip: Dip) {
+  require is_as_near(near, far)
+  require 0.0 <= near.uptake <= 2.0, not far.uptake > near.uptake
 
-  claim color_byte(outer, at, dip) <= color_byte(inner, at, dip)
+  claim dose(far, dip) <= dose(near, dip)
 
-  (near, far, reach) = (outer[at / 3], inner[at / 3], reach_after(dip))
+  reach = reach_after(dip)
   prove uptake_of(far) <= uptake_of(near)
   if near.distance is some(short) and far.distance is some(long) {
     (wet, damp) = (wetness(micrometers(short), reach), wetness(micrometers(long), reach))

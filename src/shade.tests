@@ -1,5 +1,6 @@
 fn color(distance: F64?, dip: Dip) -> List<u8> {
-  colors([Patch { distance, uptake: 1, slub: 1 }], dip)
+  total = dose(Patch { distance, uptake: 1 }, dip)
+  List.filled_by(3, at => color_byte(at, total, light_of(1)))
 }
 
 const bare: List<u8> = [243, 239, 228]

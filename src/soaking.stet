@@ -17,11 +17,10 @@ const tight_drag = 0.25
 const outer_margin = 3.5
 const inner_margin = 13.0
 
-// What a pixel's color depends on, apart from the dipping time.
+// What a pixel's dye from one dip depends on, apart from the dipping time.
 pub data Patch {
   distance: F64?,  // How far dye has to creep to get here, or none if it can't.
   uptake: F32,     // How much of the dye that gets here it holds, where 1 is usual.
-  slub: F32,       // How thick its threads are, from -1 to 1.
 }
 
 pub spec fn Patch.is_at_surface(self) -> Bool { @distance is some(distance) and distance <= 0.0 }
@@ -115,7 +114,6 @@ pub fn patches(bundle: Bundle, grid: Grid) -> List<Patch> {
   }
 
   claim every pixel, patch in result { not patch.uptake > full_uptake(grid.spot(pixel)) }
-  claim every pixel, patch in result { identical(patch.slub, F32(linen.slub(grid.spot(pixel)))) }
 
   surveys = parallel.filled_by(grid.count(), pixel => survey(bundle, grid, grid.spot(pixel)))
   sites = surveys.map(found => found.site)
@@ -136,7 +134,6 @@ pub fn patches(bundle: Bundle, grid: Grid) -> List<Patch> {
   parallel.filled_by(grid.count(), pixel => Patch {
     distance: distances[pixel],
     uptake: surveys[pixel].uptake,
-    slub: F32(linen.slub(grid.spot(pixel))),
   })
 }
 

@@ -5,7 +5,7 @@ import ./clamp { Clamp, Shape }
 import ./exposure { Bundle }
 import ./geometry { Bounds, Point, point }
 import ./measures { size_text }
-import ./recipe { Recipe }
+import ./recipe { Recipe, Step }
 import ./sketch { View }
 import ./stack { Facet, Fold, Stack }
 
@@ -20,7 +20,9 @@ data Panel { title: Text, note: Text, drawing: Html }
 
 pub fn svg(plan: Recipe) -> Text {
   var panels = List<Panel>(), stack = Stack.new(plan.cloth)
-  for step in plan.steps {
+  var dips = 0
+  dip_count = plan.baths().size
+  for at, step in plan.steps {
     match step {
       :fold(words, folds) => {
         panels.push(folding_panel(words, folds, stack))
@@ -28,12 +30,16 @@ pub fn svg(plan: Recipe) -> Text {
       }
       :block => {}
       :dip(bath) => {
-        panels.push(blocks_panel("blocks on the front", stack, stack.layers, bath.clamp.front))
-        behind = stack.layers.reversed()
-        panels.push(
-          blocks_panel("blocks on the back, seen through", stack, behind, bath.clamp.back)
-        )
-        panels.push(opened_panel("dip for {time_text(bath.time)}, and open", stack))
+        if not follows_dip(plan.steps, at) {
+          panels.push(blocks_panel("blocks on the front", stack, stack.layers, bath.clamp.front))
+          behind = stack.layers.reversed()
+          panels.push(
+            blocks_panel("blocks on the back, seen through", stack, behind, bath.clamp.back)
+          )
+        }
+
+        dips += 1
+        panels.push(opened_panel(dip_title(dips, dip_count, bath.time), stack))
       }
     }
   }
@@ -53,6 +59,9 @@ pub fn svg(plan: Recipe) -> Text {
     """
   sheet.xml()
 }
+
+// A dip that's straight after another doesn't show the same blocks again.
+fn follows_dip(steps: [Step], at: Size) -> Bool { steps[..at].last() is some(:dip(_)) }
 
 // The inner `svg` crops blocks that reach far past the bundle.
 fn place(panel: Panel, at: Int) -> Html {
@@ -122,6 +131,11 @@ fn opened_panel(title: Str, stack: Stack) -> Panel {
   })
 
   Panel { title, note: "paler facets lay nearer the stack's middle", drawing: "{facets}" }
+}
+
+fn dip_title(number: Int, count: Int, dip: Duration) -> Text {
+  if count == 1 { return "dip for {time_text(dip)}, and open" }
+  "dip {number} of {count}, for {time_text(dip)}"
 }
 
 // Writes 10m and 2h, and not 10m0s and 2h0m0s.

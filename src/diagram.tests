@@ -10,10 +10,15 @@ fn title_lines(text: Str) -> List<Str> {
   text.lines().filter(line => line.starts_with(`<text class="title"`))
 }
 
+fn titles(text: Str) -> List<Text> {
+  title_lines(text)
+    .filter_map(line => line.cut('>').1)
+    .map(title => "{title.trim_suffix("</text>")}")
+}
+
 test "each line of folds has a panel, before those for the blocks and the opened cloth" {
   text = sheet("fold over left # twice\npleat 4 from top\nblock front circle 50%,50% 9")
-  titles = title_lines(text).filter_map(line => line.cut('>').1)
-  expect titles.map(title => title.trim_suffix("</text>")) == [
+  expect titles(text) == [
     "1. fold over left",
     "2. pleat 4 from top",
     "3. blocks on the front",
@@ -23,6 +28,29 @@ test "each line of folds has a panel, before those for the blocks and the opened
   expect text.count("class='crease over'") == 3 and text.count("class='crease under'") == 1
   expect text.count("class='block'") == 1
   expect text.count("class='opened'") == 8
+}
+
+test "each dip shows all the blocks that are on, unless it's straight after another" {
+  text = sheet(
+    "dip 1m\nfold over left\nblock both circle 0,0 9\ndip 2m\n# Again.\ndip 3m\nblock back circle 9,9 9"
+  )
+  expect titles(text) == [
+    "1. no blocks on the front",
+    "2. no blocks on the back, seen through",
+    "3. dip 1 of 4, for 1m",
+    "4. fold over left",
+    "5. blocks on the front",
+    "6. blocks on the back, seen through",
+    "7. dip 2 of 4, for 2m",
+    "8. dip 3 of 4, for 3m",
+    "9. blocks on the front",
+    "10. blocks on the back, seen through",
+    "11. dip 4 of 4, for 10m",
+  ]
+  expect [1, 2, 5, 6, 9, 10].map(number => panel(text, ">{number}. ").count("class='block'"))
+    == [0, 0, 1, 1, 1, 2]
+  expect [3, 7, 8, 11].map(number => panel(text, ">{number}. ").count("class='opened'"))
+    == [1, 2, 2, 2]
 }
 
 // Returns about how wide each title is drawn, at 0.6 of its size for each letter.
@@ -228,7 +256,7 @@ test "a thick bundle pales all the way to where its layers stop being counted" {
 
 // Returns a recipe that makes these folds, and dips.
 fn dipped(cloth: Point, folds: [Fold]) -> Recipe {
-  steps = folds.map(fold => recipe.Step.fold("fold", [fold]))
+  steps = folds.map(fold => Step.fold("fold", [fold]))
   Recipe { cloth, steps: steps + [:dip(Bath { cloth, folds, clamp: Clamp {}, time: 1m })] }
 }
 

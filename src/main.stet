@@ -66,9 +66,9 @@ fn run(options: Options) {
   keep_apart(options, cloth_path, steps_path)
 
   var plan = read_recipe(options.recipe.path())
-  if options.dip is some(time) { plan.set_times([time]) }
-  bath = plan.baths()[0]
-  ppm = picture.ppm([bath], Grid.new(plan.cloth, options.size))
+  if options.dip is some(time) { plan.set_times(List.filled(plan.baths().size, time)) }
+  baths = plan.baths()
+  ppm = picture.ppm(baths, Grid.new(plan.cloth, options.size))
   svg = diagram.svg(plan)
 
   // Two new files can only be compared once one of them exists.
@@ -77,8 +77,8 @@ fn run(options: Options) {
   io.save_or_print(steps_path, add => add(svg))
 
   // The summary stays off standard output, where a picture may have gone.
-  io.print_error(report.summary(bath.stack()))
-  if options.facets { io.write_stdout(report.facet_table(bath.stack())) }
+  io.print_error(report.summary(baths))
+  if options.facets { io.write_stdout(report.facet_tables(baths)) }
 }
 
 fn main() -> u8 {

@@ -99,3 +99,25 @@ test "the steps are saved as an SVG, but never over the cloth" with scenarios {
     expect saved("out").starts_with("P6")
   })
 }
+
+test "with several dips, each has its own summary and its own table" with scenarios {
+  recipe = "cloth 200 100\ndip 10m\nfold over left\ndip 2m\n"
+  stderr = """
+    dip 1: 200 x 100 mm of cloth folds to 200 x 100 mm, in 1 facet.
+    dip 2: 200 x 100 mm of cloth folds to 100 x 100 mm, in 2 facets.
+
+    """
+  stdout = """
+    dip 1
+    layer  on cloth  in bundle  face  turn   area
+        1  100,50    100,50     up       0  20000
+    dip 2
+    layer  on cloth  in bundle  face  turn   area
+        1  50,50     50,50      down     0  10000
+        2  150,50    50,50      up       0  10000
+
+    """
+  with_tool(() => {
+    expect run_command("- --facets --size 8", input: recipe) == CommandResult { stdout, stderr }
+  })
+}

@@ -48,7 +48,6 @@ table Problem   | message: Str {
   bad_block     | "after block front, block back or block both, write circle X,Y RADIUS, ring X,Y INNER OUTER, rectangle X,Y X,Y, bar X,Y X,Y WIDTH or polygon X,Y X,Y X,Y ..."
   no_area       | "the block has no area"
   no_dip        | "a recipe ends with: dip TIME"
-  after_dip     | "nothing comes after the dip"
 }
 
 pub fn read(text: Str) -> Recipe fails Mistake {
@@ -85,8 +84,6 @@ fn begin(words: [Str]) -> Draft {
 }
 
 fn Draft.follow(edit self, words: [Str]) {
-  if @steps.last() is some(:dip(_)) { fail Problem.after_dip }
-
   bundle = @stack.bounds()
   match words[0] {
     "cloth" => fail Problem.second_cloth

@@ -64,8 +64,34 @@ test "a block needs an area" {
 
 expect read("cloth 3 4\ndip 1h 30m").baths()[0].time == 90m
 expect read("cloth 3 4") fails Mistake { line: none, message: "a recipe ends with: dip TIME" }
-expect outcome("dip 5m") == "3: nothing comes after the dip"
+
+expect read("cloth 3 4\ndip 5m\nfold over left") fails Mistake {
+  line: none,
+  message: "a recipe ends with: dip TIME",
+}
+
 expect outcome(each("dip", "dip 10", "dip -1m")).starts_with("2: expected a time such as 90s")
+
+// Says how many facets and blocks each dip has, on a cloth of 400 by 200 mm.
+fn dips(lines: Str) -> List<(Int, Int, Int)> {
+  read("cloth 400 200\n{lines}")
+    .baths()
+    .map(bath => (bath.stack().layers.size, bath.clamp.front.size, bath.clamp.back.size))
+}
+
+test "folds and blocks stay after a dip, and new ones join them" {
+  expect dips("""
+    fold over left
+    dip 1m
+    pleat 3 from top
+    block both circle 0,0 9
+    dip 1m
+    dip 1m
+    block back circle 9,9 9
+    dip 1m
+    """)
+    == [(2, 0, 0), (6, 1, 1), (6, 1, 1), (6, 1, 2)]
+}
 
 const vocabulary: List<Text> = [
   "\npleat 3 from",

@@ -1,16 +1,34 @@
 // What the command prints.
 import unicode
+import ./bath { Bath }
 import ./geometry { Placement }
 import ./measures { size_text, tenths }
 import ./stack { Stack }
 
-pub fn summary(stack: Stack) -> Text {
+// Has a line for each dip.
+pub fn summary(baths: [Bath]) -> Text {
+  for_each_dip(baths, ": ", stack => folded_size(stack)).join("\n")
+}
+
+pub fn facet_tables(baths: [Bath]) -> Text {
+  for_each_dip(baths, "\n", stack => facet_table(stack)).join("")
+}
+
+// Describes each dip's stack. If there are several, each has its number and `separator` before it.
+fn for_each_dip(baths: [Bath], separator: Str, describe: fn(Stack) -> Text) -> List<Text> {
+  List.filled_by(baths.size, at => {
+    label = if baths.size > 1 { "dip {at + 1}{separator}" } else { "" }
+    label + describe(baths[at].stack())
+  })
+}
+
+fn folded_size(stack: Stack) -> Text {
   facets = stack.layers.size.with_noun("facet", "facets")
   "{size_text(stack.cloth)} of cloth folds to {size_text(stack.bounds().extent())}, in {facets}."
 }
 
 // Lists the facets from the front of the bundle to its back, each by the middle of its corners.
-pub fn facet_table(stack: Stack) -> Text {
+fn facet_table(stack: Stack) -> Text {
   corner = stack.bounds().low
   var rows = List<List<Text>>()
   rows.push(["layer", "on cloth", "in bundle", "face", "turn", "area"])

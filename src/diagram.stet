@@ -29,6 +29,11 @@ pub fn svg(plan: Recipe) -> Text {
         stack.refold(folds)
       }
       :block => {}
+      :unclamp => panels.push(bundle_panel("unclamp", stack, stack.layers, []))
+      :open => {
+        stack = Stack.new(plan.cloth)
+        panels.push(bundle_panel("open", stack, stack.layers, []))
+      }
       :dip(bath) => {
         if not follows_dip(plan.steps, at) {
           panels.push(blocks_panel("blocks on the front", stack, stack.layers, bath.clamp.front))
@@ -108,14 +113,14 @@ fn folding_panel(title: Str, folds: [Fold], stack: Stack) -> Panel {
 }
 
 fn blocks_panel(title: Str, stack: Stack, layers: [Facet], shapes: [Shape]) -> Panel {
+  bundle_panel(if shapes.is_empty() { "no {title}" } else { title }, stack, layers, shapes)
+}
+
+fn bundle_panel(title: Str, stack: Stack, layers: [Facet], shapes: [Shape]) -> Panel {
   view = View.new(stack.bounds())
   facets: List<Html> = layers.map(facet => view.facet(facet))
   blocks: List<Html> = shapes.map(shape => view.block(shape))
-  Panel {
-    title: if shapes.is_empty() { "no {title}" } else { title },
-    note: describe(stack),
-    drawing: "{facets}{blocks}",
-  }
+  Panel { title, note: describe(stack), drawing: "{facets}{blocks}" }
 }
 
 // Tints each facet by the layers that cover its middle. Its number in the stack wouldn't do, since

@@ -53,6 +53,30 @@ test "each dip shows all the blocks that are on, unless it's straight after anot
     == [1, 2, 2, 2]
 }
 
+test "unclamp and open each show the cloth as it then lies, and the next dip shows its blocks" {
+  text =
+    sheet("fold over left\nblock both circle 0,0 9\ndip 1m\nunclamp\ndip 2m\nopen\nfold over top")
+  expect titles(text)[3..] == [
+    "4. dip 1 of 3, for 1m",
+    "5. unclamp",
+    "6. no blocks on the front",
+    "7. no blocks on the back, seen through",
+    "8. dip 2 of 3, for 2m",
+    "9. open",
+    "10. fold over top",
+    "11. no blocks on the front",
+    "12. no blocks on the back, seen through",
+    "13. dip 3 of 3, for 10m",
+  ]
+
+  (unclamped, opened) = (panel(text, "5. unclamp"), panel(text, "9. open"))
+  expect unclamped.contains(">100 x 100 mm, 2 facets<")
+    and opened.contains(">200 x 100 mm, 1 facet<")
+  expect attributes(unclamped, "", "class") == ["facet up", "facet down"]
+  expect attributes(opened, "", "class") == ["facet up"]
+  expect panel(text, "13. dip").count("class='opened'") == 2
+}
+
 // Returns about how wide each title is drawn, at 0.6 of its size for each letter.
 fn title_widths(text: Str) -> List<F64> {
   // A size there would override a title's own.

@@ -121,3 +121,58 @@ test "with several dips, each has its own summary and its own table" with scenar
     expect run_command("- --facets --size 8", input: recipe) == CommandResult { stdout, stderr }
   })
 }
+
+// Runs a recipe, and returns its cloth and its steps.
+fn pictures(recipe: Str, options: Str) -> (List<u8>, List<u8>) {
+  expect run_command("- {options}", input: recipe).exit_code == 0
+  (saved("cloth.ppm"), saved("steps.svg"))
+}
+
+test "a board that's moved between dips leaves white, the second dip's blue and a darker one"
+    with scenarios {
+  first = "block both rectangle -10,-10 120,110\ndip 10m\n"
+  second = "block both rectangle -10,-10 40,110\ndip 30s\n"
+  with_tool(() => {
+    [bare, long, brief, both] = ["dip 0s", first, second, "{first}unclamp\n{second}"].map(
+      lines => pictures("cloth 200 100\n{lines}", "--size 200").0
+    ) else panic("there are four")
+    header = "P6\n200 100\n255\n"
+    for at in header.size..both.size {
+      column = (at - header.size) / 3 % 200
+      if column < 40 { expect both[at] == bare[at] }
+      if column < 120 { expect both[at] == brief[at] }
+      if column >= 130 { expect both[at] < min(long[at], brief[at]) }
+    }
+  })
+}
+
+test "a cloth that's unclamped can be folded further" with scenarios {
+  recipe = "cloth 200 100\nfold over left\nblock both circle 50,50 20\ndip 10m\nunclamp\nfold under top\ndip 2m\n"
+  with_tool(() => {
+    expect run_command("- --facets --size 8", input: recipe).stdout == """
+      dip 1
+      layer  on cloth  in bundle  face  turn   area
+          1  50,50     50,50      down     0  10000
+          2  150,50    50,50      up       0  10000
+      dip 2
+      layer  on cloth  in bundle  face  turn  area
+          1  50,75     50,25      down     0  5000
+          2  150,75    50,25      up       0  5000
+          3  150,25    50,25      down   180  5000
+          4  50,25     50,25      up     180  5000
+
+      """
+    result =
+      run_command("-", input: "cloth 200 100\ndip 10m\nopen\nfold over left\nunclamp\ndip 2m\n")
+    expect result.exit_code == 1 and result.stderr.contains("line 5")
+  })
+}
+
+test "dips with open between them make the same cloth in either order" with scenarios {
+  first = "pleat 3 from left\nblock both circle 50%,50% 30\ndip 5m\n"
+  second = "fold over top\nblock both bar 0,0 100%,100% 20\ndip 1m\n"
+  with_tool(() => {
+    expect pictures("cloth 300 120\n{first}open\n{second}", "--size 30").0
+      == pictures("cloth 300 120\n{second}open\n{first}", "--size 30").0
+  })
+}

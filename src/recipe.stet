@@ -10,7 +10,7 @@ import ./shade { Dip }
 import ./stack { Fold, Missed, Stack, Way }
 
 // A line of the recipe, after the cloth's.
-pub type Step = fold(words: Text, folds: List<Fold>) | block | dip(Bath)
+pub type Step = fold(words: Text, folds: List<Fold>) | block | dip(Bath) | unclamp | open
 
 pub data Recipe { cloth: Point, steps: List<Step> }
 
@@ -38,15 +38,18 @@ pub data Mistake { line: Int?, message: Text }
 table Problem   | message: Str {
   no_cloth      | "a recipe begins with: cloth WIDTH HEIGHT"
   second_cloth  | "a recipe has only one cloth"
-  unknown       | "a line begins with cloth, fold, pleat, triangles, block or dip"
+  unknown       | "a line begins with cloth, fold, pleat, triangles, block, dip, unclamp or open"
   bad_fold      | "after fold over or fold under, write SIDE, or X,Y onto X,Y, or X,Y across X,Y X,Y"
   bad_pleat     | "expected: pleat COUNT from SIDE"
   bad_triangles | "expected: triangles 45 from SIDE, or triangles 60 from SIDE"
   same_places   | "the two places are the same"
   no_side       | "the crease needs two different places, and the place that moves can't be on it"
   fold_too_late | "the folds come before the blocks"
+  still_clamped | "the blocks are still on, so unclamp after a dip and before the next fold"
   bad_block     | "after block front, block back or block both, write circle X,Y RADIUS, ring X,Y INNER OUTER, rectangle X,Y X,Y, bar X,Y X,Y WIDTH or polygon X,Y X,Y X,Y ..."
   no_area       | "the block has no area"
+  not_dipped    | "unclamp and open come after a dip, and before any new fold or block"
+  not_alone     | "nothing follows unclamp or open on its line"
   no_dip        | "a recipe ends with: dip TIME"
 }
 
@@ -92,12 +95,28 @@ fn Draft.follow(edit self, words: [Str]) {
     "triangles" => @add_folds(words, read_triangles(words[1..], bundle))
     "block" => @add_block(words[1..], bundle)
     "dip" => @add_dip(read_dip(words[1..].join(" ")))
+    "unclamp" => {
+      @take_off_blocks(words)
+      @steps.push(:unclamp)
+    }
+    "open" => {
+      @take_off_blocks(words)
+      @stack = Stack.new(@stack.cloth)
+      @folds.clear()
+      @steps.push(:open)
+    }
     else => fail Problem.unknown
   }
 }
 
 fn Draft.add_folds(edit self, words: [Str], take folds: List<Fold>) {
-  if not (@clamp.front.is_empty() and @clamp.back.is_empty()) { fail Problem.fold_too_late }
+  if not (@clamp.front.is_empty() and @clamp.back.is_empty()) {
+    fail if @steps.any(step => step is :dip(_)) {
+      Problem.still_clamped
+    } else {
+      Problem.fold_too_late
+    }
+  }
 
   for fold in folds { @stack.fold(fold) }
   @folds.extend(folds)
@@ -182,6 +201,12 @@ fn read_places(words: [Str], bundle: Bounds) -> List<Point> {
 
 fn Draft.add_dip(edit self, time: Dip) {
   @steps.push(:dip(Bath { cloth: @stack.cloth, folds: @folds, clamp: @clamp, time }))
+}
+
+fn Draft.take_off_blocks(edit self, words: [Str]) {
+  if words.size > 1 { fail Problem.not_alone }
+  if @steps.last() is not some(:dip(_) | :unclamp | :open) { fail Problem.not_dipped }
+  @clamp = Clamp {}
 }
 
 fn read_dip(word: Str) -> Dip {

@@ -93,6 +93,36 @@ test "folds and blocks stay after a dip, and new ones join them" {
     == [(2, 0, 0), (6, 1, 1), (6, 1, 1), (6, 1, 2)]
 }
 
+test "unclamp leaves the folds, and open undoes them too" {
+  first = "fold over left\nblock both circle 0,0 9\ndip 1m\n"
+  expect dips(first + "unclamp\nfold over top\ndip 1m") == [(2, 1, 1), (4, 0, 0)]
+  expect dips(first + "open\ndip 1m") == [(2, 1, 1), (1, 0, 0)]
+  expect dips("dip 1m\nopen\nunclamp\nunclamp\nopen\nopen\ndip 1m") == [(1, 0, 0), (1, 0, 0)]
+}
+
+test "places are measured on the bundle as it lies after unclamp or open" {
+  (word, center) = each(("unclamp", point(300, 10)), ("open", point(200, 10)))
+  recipe =
+    read("cloth 400 200\nfold over left\ndip 1m\n{word}\nblock front circle 50%,10 9\ndip 1m")
+  expect recipe.baths()[1].clamp.front == [:circle(center, 9)]
+}
+
+test "unclamp and open stand alone, between dips, with nothing new that's undipped" {
+  word = each("unclamp", "open")
+  new = each("fold over left", "pleat 3 from top", "block back circle 0,0 9")
+  expect outcome(word) == "2: {Problem.not_dipped.message}"
+  expect outcome("{new}\n{word}") == "3: {Problem.not_dipped.message}"
+  expect outcome("dip 1m\n{new}\n{word}") == "4: {Problem.not_dipped.message}"
+  expect outcome("dip 1m\n{word} all") == "3: {Problem.not_alone.message}"
+  expect read("cloth 3 4\ndip 1m\n{word}") fails Mistake { line: none, .. }
+}
+
+test "after a dip, a fold with a block on mentions unclamp" {
+  lines = each("block back circle 0,0 9\ndip 1m", "dip 1m\nblock front circle 0,0 9")
+  message = outcome("{lines}\n{each("fold over left", "triangles 45 from left")}")
+  expect message.starts_with("4: ") and message.contains("unclamp")
+}
+
 const vocabulary: List<Text> = [
   "\npleat 3 from",
   "\ntriangles 60 from",
@@ -100,6 +130,9 @@ const vocabulary: List<Text> = [
   "\nfold under",
   "\nblock both polygon",
   "\nblock back bar",
+  "\ndip 1m",
+  "\nunclamp",
+  "\nopen",
   "\n",
   "left",
   "top",

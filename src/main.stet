@@ -2,6 +2,7 @@
 import cli
 import io
 import system
+import time
 import ./diagram
 import ./grid { Grid, Span }
 import ./picture
@@ -15,11 +16,31 @@ data Options {
   cloth: cli.File?,   // where to save the opened cloth as PPM, if not in cloth.ppm
   steps: cli.File?,   // where to save the folding steps as SVG, if not in steps.svg
   size: Span = 1200,  // pixels along the cloth's longer side
-  dip: Dip?,          // a dipping time to try in place of the recipe's
+  dip: Times?,        // a time to try for all the dips, or one for each, as in 10m,45s
+  after: Int?,        // stop after this dip of the recipe, counting from 1
   facets: Bool,       // list each facet's position, orientation and layer
 }
 
-Options is cli.Cli { recipe as "RECIPE" }
+Options is cli.Cli { recipe as "RECIPE", dip as "--dip TIME" }
+
+data Times { each: List<Dip> }
+
+Times is Shown {
+  fn text(self) -> Text { @each.map(dip => "{dip}").join(",") }
+}
+
+Times is FromText {
+  misfit = "has to be a length of time, such as 30s or 1h30m, or one for each dip, as in 10m,45s"
+
+  fn read(text: Str) -> Times? {
+    var times = List<Dip>()
+    for word in text.split(',') { times.push(try Dip.of(try time.parse_duration(word))) }
+    Times { each: times }
+  }
+}
+
+// An option doesn't fit the recipe's dips.
+type Misfit { message: Text }
 
 // An output is the same file as the recipe or another output.
 type Clash { message: Text }
@@ -54,6 +75,24 @@ fn read_recipe(path: Path?) -> Recipe {
   recipe.read(text)
 }
 
+// The times are counted against the whole recipe, wherever `--after` ends it.
+fn adjust(edit plan: Recipe, options: Options) {
+  count = plan.baths().size
+  dips = "the recipe has {count.with_noun("dip", "dips")}"
+  if options.dip is some(times) {
+    match times.each {
+      [only] => plan.set_times(List.filled(count, only))
+      all if all.size == count => plan.set_times(all)
+      else => fail Misfit { message: "--dip has {times.each.size} times, but {dips}" }
+    }
+  }
+
+  if options.after is some(last) {
+    if not 1 <= last <= count { fail Misfit { message: "--after is {last}, but {dips}" } }
+    plan.end_after(last)
+  }
+}
+
 fn save_cloth(path: Path, ppm: [u8]) { io.save_or_print(path, add => add(ppm)) }
 
 fn run(options: Options) {
@@ -66,7 +105,7 @@ fn run(options: Options) {
   keep_apart(options, cloth_path, steps_path)
 
   var plan = read_recipe(options.recipe.path())
-  if options.dip is some(time) { plan.set_times(List.filled(plan.baths().size, time)) }
+  adjust(edit plan, options)
   baths = plan.baths()
   ppm = picture.ppm(baths, Grid.new(plan.cloth, options.size))
   svg = diagram.svg(plan)
@@ -90,6 +129,7 @@ fn main() -> u8 {
         io.report(1, "indigo: {system.unquoted_line(line + mistake.message)}")
       }
       Clash(clash) => io.report(2, "indigo: {system.unquoted_line(clash.message)}")
+      Misfit(misfit) => io.report(2, "indigo: {system.unquoted_line(misfit.message)}")
       io.Error(reason) => io.report(2, "indigo: {reason}")
     }
   }

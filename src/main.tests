@@ -176,3 +176,81 @@ test "dips with open between them make the same cloth in either order" with scen
       == pictures("cloth 300 120\n{second}open\n{first}", "--size 30").0
   })
 }
+
+// Returns a recipe that ends after as many of its three dips as it's given times.
+fn refolded(times: [Str]) -> Text {
+  before = [
+    "pleat 3 from left\nblock both circle 50%,50% 30\n",
+    "",
+    "unclamp\nopen\nfold over top\nblock both bar 0,0 100%,100% 20\n",
+  ]
+  "cloth 300 120\n" + List.filled_by(times.size, at => "{before[at]}dip {times[at]}\n").join("")
+}
+
+test "--dip takes a time for each dip, and --after leaves out the later ones" with scenarios {
+  pleated = """
+    layer  on cloth  in bundle  face  turn   area
+        1  250,60    50,60      up       0  12000
+        2  150,60    50,60      down     0  12000
+        3  50,60     50,60      up       0  12000
+
+    """
+  halved = """
+    layer  on cloth  in bundle  face  turn   area
+        1  150,30    150,30     down   180  18000
+        2  150,90    150,30     up       0  18000
+
+    """
+  (command, input) = ("- --size 8 --facets --dip 10m,0s,45s", refolded(["5m", "5m", "1m"]))
+  with_tool(() => {
+    expect run_command(command, input: input).stdout
+      == "dip 1\n{pleated}dip 2\n{pleated}dip 3\n{halved}"
+    expect run_command("{command} --after 1", input: input).stdout == pleated
+  })
+}
+
+test "--dip and --after give just what the recipe would if it were written so" with scenarios {
+  (option, times) = each(
+    ("", ["5m", "5m", "1m"]),
+    ("--dip 2s", ["2s", "2s", "2s"]),
+    ("--dip 10m,0s,45s", ["10m", "0s", "45s"]),
+  )
+  (after, count) = each(("", 3), ("--after 1", 1), ("--after 2", 2), ("--after 3", 3))
+  with_tool(() => {
+    wanted =
+      run_command("- --size 20 --facets --cloth a --steps b", input: refolded(times[..count]))
+    expect run_command("- --size 20 --facets {option} {after}", input: refolded(["5m", "5m", "1m"]))
+      == wanted
+    expect saved("cloth.ppm") == saved("a") and saved("steps.svg") == saved("b")
+  })
+}
+
+test "a --dip or an --after that doesn't fit exits with 2, names itself and saves nothing"
+    with scenarios {
+  (options, named) = each(
+    ("--dip 10m,45s", "--dip"),
+    ("--dip 10m,45s --after 2", "--dip"),
+    ("--dip 1m,1m,1m,1m", "--dip"),
+    ("--dip 1m,,1m", "--dip"),
+    ("--dip 1m,1m,1m,", "--dip"),
+    ("--dip 1m,-1m,1m", "--dip"),
+    ("--after 4", "--after"),
+    ("--after 0", "--after"),
+    ("--after -1", "--after"),
+    ("--after last", "--after"),
+  )
+  with_tool(() => {
+    result = run_command("- --size 8 --facets {options}", input: refolded(["5m", "5m", "1m"]))
+    expect result.exit_code == 2 and result.stdout == "" and result.stderr.contains(named)
+    expect read_file_bytes("cloth.ppm") is none and read_file("steps.svg") is none
+  })
+}
+
+test "a mistake is refused even if --after stops before it" with scenarios {
+  recipe =
+    "cloth 200 100\nfold over left\nblock front circle 50,50 20\ndip 10m\nfold under top\ndip 2m\n"
+  with_tool(() => {
+    result = run_command("- --size 8 --facets --after 1", input: recipe)
+    expect result.exit_code == 1 and result.stdout == "" and result.stderr.contains("unclamp")
+  })
+}

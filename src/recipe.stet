@@ -29,6 +29,12 @@ pub fn Recipe.set_times(edit self, times: [Dip]) {
   }
 }
 
+// Drops all that follows one of the dips, counting from 1.
+pub fn Recipe.end_after(edit self, last: Int) {
+  dips = List.filled_by(@steps.size, at => at).filter(at => @steps[at] is :dip(_))
+  @steps.truncate(dips[last - 1] + 1)
+}
+
 // What the lines so far have made. `folds` are those that are in the stack.
 type Draft { steps: List<Step> = [], stack: Stack, folds: List<Fold> = [], clamp: Clamp = Clamp {} }
 

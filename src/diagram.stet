@@ -18,40 +18,27 @@ const style: Html = embed "diagram.html"
 
 data Panel { title: Text, note: Text, drawing: Html }
 
-pub fn svg(plan: Recipe) -> Text {
-  var panels = List<Panel>(), stack = Stack.new(plan.cloth)
-  var dips = 0
-  dip_count = plan.baths().size
-  for at, step in plan.steps {
-    match step {
-      :fold(words, folds) => {
-        panels.push(folding_panel(words, folds, stack))
-        stack.refold(folds)
-      }
-      :block => {}
-      :unclamp => panels.push(bundle_panel("unclamp", stack, stack.layers, []))
-      :open => {
-        stack = Stack.new(plan.cloth)
-        panels.push(bundle_panel("open", stack, stack.layers, []))
-      }
-      :dip(bath) => {
-        if not follows_dip(plan.steps, at) {
-          panels.push(blocks_panel("blocks on the front", stack, stack.layers, bath.clamp.front))
-          behind = stack.layers.reversed()
-          panels.push(
-            blocks_panel("blocks on the back, seen through", stack, behind, bath.clamp.back)
-          )
-        }
-
-        dips += 1
-        panels.push(opened_panel(dip_title(dips, dip_count, bath.time), stack))
-      }
+// Passes the sheet to `add` a panel at a time, so that many dips don't add up in memory.
+pub fn write<E>(plan: Recipe, add: fn([u8]) fails E) {
+  add(opening(plan))
+  var stack = Stack.new(plan.cloth), placed = 0
+  for at in 0..plan.steps.size {
+    for panel in panels_of(plan, at, edit stack) {
+      add(place(panel, placed).xml())
+      placed += 1
     }
   }
 
+  add(closing)
+}
+
+const closing: Str = "</svg>\n"
+
+// Returns all that comes before the panels.
+fn opening(plan: Recipe) -> Text {
+  panels = List.filled_by(plan.steps.size, at => panel_count(plan.steps, at)).sum()
   width = panels_across * panel_width + 20
-  height = heading_height + panels.size.ceil_div(panels_across) * panel_height
-  placed: List<Html> = List.filled_by(panels.size, at => place(panels[at], at))
+  height = heading_height + panels.ceil_div(panels_across) * panel_height
   sheet: Html = """
     <svg xmlns="http://www.w3.org/2000/svg" width="{width}" height="{height}" viewBox="0 0 {width} {height}">
     <title>Folding steps</title>
@@ -59,11 +46,50 @@ pub fn svg(plan: Recipe) -> Text {
     <text class="heading" x="20" y="36">Folding {size_text(plan.cloth)} of cloth</text>
     <path class="crease over" d="M560,31h44"/><text class="note" x="612" y="35">fold over</text>
     <path class="crease under" d="M700,31h44"/><text class="note" x="752" y="35">fold under</text>
-    {placed}</svg>
+    </svg>
 
     """
-  sheet.xml()
+  sheet.xml().trim_suffix(closing)
 }
+
+fn panel_count(steps: [Step], at: Size) -> Size {
+  match steps[at] {
+    :fold(_, _) | :unclamp | :open => 1
+    :block => 0
+    :dip(_) => if follows_dip(steps, at) { 1 } else { 3 }
+  }
+}
+
+// Draws one step, and does to the stack what that step does.
+fn panels_of(plan: Recipe, at: Size, edit stack: Stack) -> List<Panel> {
+  claim result.size == panel_count(plan.steps, at)
+
+  match plan.steps[at] {
+    :fold(words, folds) => {
+      panel = folding_panel(words, folds, stack)
+      stack.refold(folds)
+      [panel]
+    }
+    :block => []
+    :unclamp => [bundle_panel("unclamp", stack, stack.layers, [])]
+    :open => {
+      stack = Stack.new(plan.cloth)
+      [bundle_panel("open", stack, stack.layers, [])]
+    }
+    :dip(bath) => {
+      title = dip_title(dip_count(plan.steps[..at + 1]), dip_count(plan.steps), bath.time)
+      if follows_dip(plan.steps, at) { return [opened_panel(title, stack)] }
+      behind = stack.layers.reversed()
+      [
+        blocks_panel("blocks on the front", stack, stack.layers, bath.clamp.front),
+        blocks_panel("blocks on the back, seen through", stack, behind, bath.clamp.back),
+        opened_panel(title, stack),
+      ]
+    }
+  }
+}
+
+fn dip_count(steps: [Step]) -> Int { steps.count(step => step is :dip(_)) }
 
 // A dip that's straight after another doesn't show the same blocks again.
 fn follows_dip(steps: [Step], at: Size) -> Bool { steps[..at].last() is some(:dip(_)) }

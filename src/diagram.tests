@@ -4,6 +4,12 @@ import ./model
 import ./samples { Move }
 import ./stack { Fold, Way }
 
+fn svg(plan: Recipe) -> Text {
+  var bytes = List<u8>()
+  write(plan, piece => bytes.extend(piece))
+  bytes.into_text() else panic("an SVG is text")
+}
+
 fn sheet(lines: Str) -> Text { svg(recipe.read("cloth 200 100\n{lines}\ndip 10m")) }
 
 fn title_lines(text: Str) -> List<Str> {
@@ -75,6 +81,18 @@ test "unclamp and open each show the cloth as it then lies, and the next dip sho
   expect attributes(unclamped, "", "class") == ["facet up", "facet down"]
   expect attributes(opened, "", "class") == ["facet up"]
   expect panel(text, "13. dip").count("class='opened'") == 2
+}
+
+test "the sheet is just tall enough for its panels" {
+  lines = each(
+    "",
+    "dip 1m",
+    "dip 1m\nunclamp\nopen",
+    "dip 1m\nopen\nfold over left\nblock both circle 0,0 9",
+  )
+  text = sheet("dip 1m\n".repeat(each(0..3)) + lines)
+  expect text.contains("viewBox=\"0 0 920 {70 + 340 * titles(text).size.ceil_div(3)}\"")
+  expect text.ends_with("</g>\n</svg>\n") and text.count("<svg ") == text.count("</svg>")
 }
 
 // Returns about how wide each title is drawn, at 0.6 of its size for each letter.

@@ -108,12 +108,11 @@ fn run(options: Options) {
   adjust(edit plan, options)
   baths = plan.baths()
   ppm = picture.ppm(baths, Grid.new(plan.cloth, options.size))
-  svg = diagram.svg(plan)
 
   // Two new files can only be compared once one of them exists.
   save_cloth(cloth_path, ppm)
   keep_apart(options, cloth_path, steps_path)
-  io.save_or_print(steps_path, add => add(svg))
+  io.save_or_print(steps_path, add => diagram.write(plan, add))
 
   // The summary stays off standard output, where a picture may have gone.
   io.print_error(report.summary(baths))

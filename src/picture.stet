@@ -19,8 +19,7 @@ fn totals(baths: [Bath], grid: Grid) -> List<Total> {
   var sums = List<Total>.filled(grid.count(), 0)
   for bath in baths {
     patches = soaking.patches(bath.bundle(), grid)
-    sums =
-      parallel.filled_by(grid.count(), pixel => sums[pixel] + shade.dose(patches[pixel], bath.time))
+    sums.parallel_each((pixel, edit sum) => { sum += shade.dose(patches[pixel], bath.time) })
   }
 
   sums

@@ -1,18 +1,21 @@
 # Folded and Clamped Indigo
 
 Previews a clamped indigo pattern (itajime shibori) before you spend good linen on it. You list the
-folds, the blocks and the dipping time. It saves the opened cloth as a PPM picture, and the folding
+folds, the blocks and the dipping times. It saves the opened cloth as a PPM picture, and the folding
 steps as an SVG.
 
     stet build
     tmp/main examples/snowflake.txt
     tmp/main examples/lattice.txt --dip 3m --size 600 --cloth brief.ppm --steps lattice.svg
     tmp/main examples/medallion.txt --facets
+    tmp/main examples/moons.txt --dip 10m,45s --after 1
 
 The pictures go to cloth.ppm and steps.svg, unless you name others. `--size` is the pixels along the
-cloth's longer side (1200), and `--dip` replaces the recipe's time. `--facets` lists each facet's
-position, orientation and layer. A recipe named `-` is read from standard input. It exits with 1 for
-a mistake in the recipe, and with 2 for a wrong option or a file that it can't use.
+cloth's longer side (1200). `--dip` replaces the recipe's times, with one for all the dips or one for
+each dip of the whole recipe. `--after N` gives what the recipe would if it ended at its Nth dip.
+`--facets` lists each facet's position, orientation and layer, in a table for each dip. A recipe named
+`-` is read from standard input. It exits with 1 for a mistake anywhere in the recipe, and with 2 for
+a wrong option or a file that it can't use.
 
 ## Recipes
 
@@ -22,7 +25,8 @@ a mistake in the recipe, and with 2 for a wrong option or a file that it can't u
     block both bar 0,0 100%,100% 18
     dip 15m
 
-The cloth comes first, then any folds, then any blocks, and the dip last.
+The cloth comes first, then any folds, then any blocks, and then a dip. The recipe may go on from
+there, but it ends with a dip.
 
 A place is `X,Y`, right and down from the top left corner of the box around the bundle *as it lies
 at that line*, which is how the SVG shows it. Each half is in millimeters or a percentage of that
@@ -37,9 +41,35 @@ box, as in `40,50%`. A SIDE is `left`, `right`, `top` or `bottom`.
 | `triangles 45 from SIDE` | Folds a strip back and forth into right triangles, or with `60` equilateral ones. |
 | `block front SHAPE` | Presses a block on the `front`, the `back` or `both`. All are placed as seen from the front. |
 | `dip TIME` | Dips for a time such as `90s`, `10m` or `1h30m`. |
+| `unclamp` | Takes off all the blocks, and leaves the folds. |
+| `open` | Takes off the blocks and lays the cloth flat, as it began. |
 
 A SHAPE is `circle X,Y RADIUS`, `ring X,Y INNER OUTER` (two radii), `rectangle X,Y X,Y`,
 `bar X,Y X,Y WIDTH` or `polygon X,Y X,Y X,Y ...`.
+
+## Several dips
+
+After a dip the folds and blocks stay as they are, and new blocks join those that are on. To fold
+again, take the blocks off first with `unclamp` or `open`. Either is a mistake before the first dip,
+or after a fold or a block that hasn't been dipped yet.
+
+This is examples/moons.txt:
+
+    # Two dips: white moons in middle blue diamonds, on a dark ground.
+    cloth 600 400
+    pleat 3 from left
+    pleat 2 from top
+    block both polygon 50%,4% 96%,50% 50%,96% 4%,50%
+    dip 30m
+    open
+    fold over top
+    block both circle 100,50% 36
+    block both circle 300,50% 36
+    block both circle 500,50% 36
+    dip 12s
+
+The ground is in both dips, and comes out dark. The boards keep the diamonds out of the long dip, so
+they get only the short one, which is a middle blue. The moons are pinched in both, and stay white.
 
 ## The dye
 
@@ -51,6 +81,9 @@ eye and not measured in a vat, so trust the pattern more than the minutes.
 Inner layers are paler because the dye has farther to go: each layer over a spot counts as 2.5 mm.
 So the outer few layers pale one after another. Deeper in, most of the dye comes from the edges, and
 a layer whose folds are open can be darker than a shallower one whose folds are tucked in.
+
+Each dip gives a spot the dye that it would give fresh cloth, and the amounts add up. On an open face
+two dips of 10m match one of 40m, but repeated dips creep no farther in than one does.
 
 A pixel is judged by its middle, so a block that's narrower than a pixel's diagonal may not show, or
 stop the dye. For thin sticks on a large cloth, raise `--size`.

@@ -148,3 +148,14 @@ test "neither the order of the dips nor a dip of 0s changes the cloth" (dips: [S
   grid = Grid.new(a.cloth, 12)
   expect dyed([a, b, c], grid) == dyed([c, a, b.lasting(0s), b], grid)
 }
+
+const moons: Str = embed "../examples/moons.txt"
+
+test "the moons come out white, in middle blue diamonds on a dark ground" {
+  grid = Grid.new(point(600, 400), 60)
+  bytes = dyed(recipe.read(moons).baths(), grid)
+  center = point(each(100.0, 300.0, 500.0), each(100.0, 300.0))
+  expect [point(0, 0), point(60, 0), point(75, 75)].map(
+    offset => bytes[3 * grid.pixel(center + offset)]
+  ) is [226..=243, 60..=130, 0..=25]
+}

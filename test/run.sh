@@ -28,3 +28,14 @@ printf 'cloth 2000 1000\npleat 32 from left\npleat 32 from top\ndip 1h\n' > thic
 "$PROGRAM" thick --size 2000 --facets > facets
 expect_ppm cloth.ppm 2000 1000
 test "$(wc -l < facets)" -eq 1025
+
+# Twenty dips, each in a new bundle.
+echo 'cloth 600 400' > twenty
+for pleats in $(seq 2 21); do
+  [ "$pleats" -eq 2 ] || echo open
+  printf 'pleat %s from left\nblock both circle 50%%,50%% 12\ndip 5s\n' "$pleats"
+done >> twenty
+"$PROGRAM" twenty --size 600 2> summary
+expect_ppm cloth.ppm 600 400
+tail -n 1 summary | grep -qx 'dip 20: 600 x 400 mm of cloth folds to 28.6 x 400 mm, in 21 facets.'
+grep -q '>99. dip 20 of 20, for 5s<' steps.svg

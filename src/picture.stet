@@ -4,33 +4,67 @@ import ./bath { Bath }
 import ./grid { Grid }
 import ./linen
 import ./shade { Total }
-import ./soaking
+import ./soaking { Patch }
+
+fn patches_in(bath: Bath, grid: Grid) -> List<Patch> { soaking.patches(bath.bundle(), grid) }
 
 // The dye that one dip gives a pixel of fresh cloth.
 spec fn dose_from(bath: Bath, grid: Grid, pixel: Int) -> Int {
-  shade.dose(soaking.patches(bath.bundle(), grid)[pixel], bath.time)
+  opaque
+
+  claim result >= 0
+
+  if not (patches_in(bath, grid) returns _) { return 0 }
+  patch = patches_in(bath, grid).get(pixel) else return 0
+  shade.dose(patch, bath.time)
+}
+
+spec fn total_from(baths: [Bath], grid: Grid, pixel: Int) -> Int {
+  baths.sum(bath => dose_from(bath, grid, pixel))
 }
 
 // Adds up each pixel's dye. Only one dip's patches are in memory at a time.
 fn totals(baths: [Bath], grid: Grid) -> List<Total> {
   claim result.size == grid.count()
-  claim every pixel, total in result { total == baths.sum(bath => dose_from(bath, grid, pixel)) }
+  claim every pixel, total in result { total == total_from(baths, grid, pixel) }
+  claim every bath in baths { patches_in(bath, grid) returns _ }
 
   var sums = List<Total>.filled(grid.count(), 0)
-  for bath in baths {
-    patches = soaking.patches(bath.bundle(), grid)
-    sums.parallel_each((pixel, edit sum) => { sum += shade.dose(patches[pixel], bath.time) })
+  for done, bath in baths {
+    invariant sums.size == grid.count()
+    invariant every pixel, sum in sums { sum == total_from(baths[..done], grid, pixel) }
+    invariant every earlier in baths[..done] { patches_in(earlier, grid) returns _ }
+
+    add_dip(edit sums, bath, grid)
   }
 
   sums
+}
+
+fn add_dip(edit sums: [Total], bath: Bath, grid: Grid) {
+  require sums.size == grid.count()
+
+  claim every pixel, sum in sums { sum == (old sums)[pixel] + dose_from(bath, grid, pixel) }
+  claim patches_in(bath, grid) returns _
+
+  patches = patches_in(bath, grid)
+  sums.parallel_each((pixel, edit sum) => { sum += shade.dose(patches[pixel], bath.time) })
 }
 
 fn light_at(grid: Grid, pixel: Int) -> shade.Share {
   shade.light_of(F32(linen.slub(grid.spot(pixel))))
 }
 
+spec fn is_color_of(byte: Int, total: Int, grid: Grid, at: Size) -> Bool {
+  0 <= total <= 1 << 62 and byte == shade.color_byte(at, total, light_at(grid, at / 3))
+}
+
 // Returns the red, green and blue of each pixel, row by row.
 fn dyed(baths: [Bath], grid: Grid) -> List<u8> {
+  claim result.size == 3 * grid.count()
+  claim every at, byte in result { is_color_of(byte, total_from(baths, grid, at / 3), grid, at) }
+  claim every bath in baths { patches_in(bath, grid) returns _ }
+
   dye = totals(baths, grid)
   lights = parallel.filled_by(grid.count(), pixel => light_at(grid, pixel))
   parallel.filled_by(3 * grid.count(), at => shade.color_byte(at, dye[at / 3], lights[at / 3]))
@@ -39,6 +73,11 @@ fn dyed(baths: [Bath], grid: Grid) -> List<u8> {
 pub fn ppm(baths: [Bath], grid: Grid) -> List<u8> {
   claim result.size == header(grid).size + 3 * grid.count()
   claim if dyed(baths, grid) returns samples { result == header(grid) + samples }
+
+  // The total of what each dip would give fresh cloth gives the color.
+  claim every at in 0..3 * grid.count() {
+    is_color_of(sample(result, grid, at), total_from(baths, grid, at / 3), grid, at)
+  }
 
   concat(["P6\n{grid.columns} {grid.rows}\n255\n", dyed(baths, grid)])
 }
@@ -71,6 +110,15 @@ pub proof fn longer_is_never_paler(brief: [Bath], long: [Bath], grid: Grid, at: 
   claim if ppm(brief, grid) returns first and ppm(long, grid) returns second {
     sample(second, grid, at) <= sample(first, grid, at)
   }
+
+  prove every dip in 0..brief.size {
+    dose_from(brief[dip], grid, at / 3) <= dose_from(long[dip], grid, at / 3)
+  } by {
+    longer_gives_more(brief[dip], long[dip], grid, at / 3)
+  }
+
+  total_grows(brief, long, grid, at / 3)
+  more_is_never_paler(brief, long, grid, at)
 }
 
 // Whether a dip takes no time, or has a pixel fully clamped.
@@ -83,6 +131,12 @@ pub proof fn clamped_stays_undyed(baths: [Bath], grid: Grid, at: Size) {
   require at < 3 * grid.count(), every bath in baths { keeps_dry(bath, grid, at / 3) }
 
   claim if ppm(baths, grid) returns file { sample(file, grid, at) == bare_linen(grid, at) }
+
+  prove every bath in baths { dose_from(bath, grid, at / 3) == 0 } by {
+    dose_has_a_cause(bath, grid, at / 3)
+  }
+
+  prove total_from(baths, grid, at / 3) == 0
 }
 
 // Whether a dip's own bundle has an unpinched way from an open face or edge to a pixel, which is
@@ -101,6 +155,15 @@ pub proof fn dye_comes_from_the_vat(baths: [Bath], grid: Grid, at: Size) {
   claim if ppm(baths, grid) returns file and sample(file, grid, at) != bare_linen(grid, at) {
     any bath in baths { reaches(bath, grid, u32(at / 3)) }
   }
+
+  prove every bath in baths {
+    if dose_from(bath, grid, at / 3) != 0 { reaches(bath, grid, u32(at / 3)) }
+  } by {
+    dose_has_a_cause(bath, grid, at / 3)
+  }
+
+  prove total_from(baths, grid, at / 3) == 0
+    or any bath in baths { dose_from(bath, grid, at / 3) != 0 }
 }
 
 // In any dip, an open face that's clear of any pinch is dyed within a second, and deep blue in ten
@@ -112,6 +175,12 @@ pub proof fn open_face_takes_dye(baths: [Bath], dip: Size, grid: Grid, at: Size)
   claim if ppm(baths, grid) returns file {
     (baths[dip].time < 1s or sample(file, grid, at) < bare_linen(grid, at))
       and (baths[dip].time < 10m or sample(file, grid, at) <= [32, 56, 107][at % 3])
+  }
+
+  (bath, total) = (baths[dip], total_from(baths, grid, at / 3))
+  prove total >= dose_from(bath, grid, at / 3)
+  if patches_in(bath, grid) returns patches and total <= 1 << 62 {
+    shade.surface_takes_dye(patches[at / 3], bath.time, at, total, light_at(grid, at / 3))
   }
 }
 
@@ -127,5 +196,70 @@ pub proof fn inside_is_never_darker(outside: [Bath], inside: [Bath], grid: Grid,
 
   claim if ppm(outside, grid) returns first and ppm(inside, grid) returns second {
     sample(first, grid, at) <= sample(second, grid, at)
+  }
+
+  if every bath in outside { patches_in(bath, grid) returns _ } {
+    prove every dip in 0..outside.size {
+      dose_from(inside[dip], grid, at / 3) <= dose_from(outside[dip], grid, at / 3)
+    } by {
+      if not identical(inside[dip], outside[dip]) {
+        inside_gives_less(outside[dip], inside[dip], grid, at / 3)
+      }
+    }
+
+    total_grows(inside, outside, grid, at / 3)
+    more_is_never_paler(inside, outside, grid, at)
+  }
+}
+
+proof fn more_is_never_paler(less: [Bath], more: [Bath], grid: Grid, at: Size) {
+  require at < 3 * grid.count(), total_from(less, grid, at / 3) <= total_from(more, grid, at / 3)
+
+  claim if ppm(less, grid) returns first and ppm(more, grid) returns second {
+    sample(second, grid, at) <= sample(first, grid, at)
+  }
+
+  (small, large) = (total_from(less, grid, at / 3), total_from(more, grid, at / 3))
+  if 0 <= small and large <= 1 << 62 {
+    shade.more_is_never_paler(at, small, large, light_at(grid, at / 3))
+  }
+}
+
+proof fn total_grows(less: [Bath], more: [Bath], grid: Grid, pixel: Int) {
+  require less.size == more.size
+  require every dip in 0..less.size {
+    dose_from(less[dip], grid, pixel) <= dose_from(more[dip], grid, pixel)
+  }
+
+  claim total_from(less, grid, pixel) <= total_from(more, grid, pixel)
+}
+
+proof fn longer_gives_more(brief: Bath, long: Bath, grid: Grid, pixel: Size) {
+  require pixel < grid.count()
+  require identical(long, Bath { ..brief, time: long.time }), brief.time <= long.time
+
+  claim dose_from(brief, grid, pixel) <= dose_from(long, grid, pixel)
+
+  if patches_in(brief, grid) returns patches {
+    shade.longer_gives_more(patches[pixel], brief.time, long.time)
+  }
+}
+
+proof fn inside_gives_less(outside: Bath, inside: Bath, grid: Grid, pixel: Size) {
+  require pixel < grid.count(), inside.time == outside.time, patches_in(outside, grid) returns _
+  require soaking.is_open_and_loose(outside.bundle(), grid.spot(pixel))
+
+  claim dose_from(inside, grid, pixel) <= dose_from(outside, grid, pixel)
+
+  if patches_in(inside, grid) returns patches {
+    shade.farther_gives_less(patches_in(outside, grid)[pixel], patches[pixel], outside.time)
+  }
+}
+
+proof fn dose_has_a_cause(bath: Bath, grid: Grid, pixel: Size) {
+  require pixel < grid.count()
+
+  claim if dose_from(bath, grid, pixel) != 0 {
+    not keeps_dry(bath, grid, pixel) and reaches(bath, grid, u32(pixel))
   }
 }

@@ -39,7 +39,7 @@ None.
 - Cloth has no thickness when it's folded, and both sides of a layer take the same color.
 - A length is from 1 mm to 1 km, and a place is within 1 km. Places 0.001 mm apart count as one.
 - Pleats and triangles are at least 1 mm wide, and `triangles` leaves a last 1 mm or less unfolded.
-- `--size` is at most 65535. A picture needs about 60 bytes of memory for each pixel.
+- `--size` is at most 65535. A picture needs about 60 to 100 bytes of memory for each pixel.
 - The SVG's opened cloth tints each facet by the layers between its middle and the nearer face, up to
   32 of them. It ignores the blocks, the dipping time and the other dips.
 - In `--facets`, layer 1 is the front, and places are the average of a facet's corners. `turn` is how

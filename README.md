@@ -90,7 +90,7 @@ stop the dye. For thin sticks on a large cloth, raise `--size`.
 
 ## What's proved
 
-Of the folded bundle:
+Of each dip's folded bundle:
 
 - After any folds, every point of the cloth belongs to exactly one facet.
 - A fold reverses the order of the cloth that it moves, keeps the order of the rest, and puts the
@@ -100,18 +100,22 @@ Of the folded bundle:
 Of the bytes of the PPM that the command hands over to be saved (src/picture.stet):
 
 - They're a header with the picture's width and height, and then three for each pixel.
-- A pixel whose middle has a block in front and a block behind is bare linen, as every pixel is after
-  no dip. That's an off-white from 226,222,212 to 243,239,228, which depends only on its threads.
-- A pixel that isn't bare linen has a way back to an open face or edge. The way goes between pixels
-  that are neighbors or that touch in the bundle, and none of them is pinched. It's also short enough
-  for the dip: under 1 mm for a second, and twice that for four times as long. A layer counts as
-  2.5 mm, and a step across or down as at least 0.3 of a pixel. That edge isn't pinched, buried, or
-  inside any of the folds that were found. Finding them is only tested.
+- A pixel's color depends only on its threads and on the sum of what each dip would give it on fresh
+  cloth. The order of the dips changes nothing.
+- A dip that takes no time, or in which a pixel's middle has a block in front and a block behind,
+  leaves that pixel just as it would be without that dip. If every dip is like that, it's bare linen.
+  That's an off-white from 226,222,212 to 243,239,228, which depends only on its threads.
+- A dip changes a pixel only if that dip's bundle has a way from it back to an open face or edge, and
+  a pixel with no such dip is bare linen. The way goes between pixels that are neighbors or that touch
+  in the bundle, and none of them is pinched. It's also short enough for that one dip: under 1 mm for
+  a second, and twice that for four times as long. A layer counts as 2.5 mm, and a step across or down
+  as at least 0.3 of a pixel. That edge isn't pinched, buried, or inside any of the folds that were
+  found. Finding them is only tested.
 - A pixel on an open face, 6 mm or more from all the blocks of one face or the other, is darker than
-  bare linen after a second. After ten minutes it's no paler than 32,56,107.
-- No way of folding or clamping the cloth makes a pixel darker than it would be on such a face, in
-  the same time.
-- A longer dip never raises the red, green or blue of any pixel.
+  bare linen if that dip lasts a second. If it lasts ten minutes, it's no paler than 32,56,107.
+- No way of folding or clamping the cloth, in any of the dips, makes a pixel darker than it would be
+  on such a face in that dip, for the same time.
+- Adding a dip, or lengthening any of them, never raises the red, green or blue of any pixel.
 
 The proofs are about runs that finish. They don't rule out a panic, or running out of memory. Indexes
 and sums that the compiler couldn't prove safe are checked at run time.
@@ -126,7 +130,9 @@ and sums that the compiler couldn't prove safe are checked at run time.
   with maps made by hand, and with that model on crossed folds, triangles and random folds. Flaps
   that lie side by side have the same open edges, whichever is folded first.
 - That dye goes on from where it gets in, and takes the easiest way.
-- That inner layers are paler, and not just never darker:
+- That a further dip does darken cloth that's already dyed, and that on an open face two dips match
+  one that's four times as long, within 1 in red, green and blue.
+- That inner layers are paler in one dip, and not just never darker:
   - On four bundles of 25 to 32 facets, cloth that's far from any edge has exactly 2.5 mm to go for
     each layer over it, down to the middle.
   - On four bundles of 25 to 78 facets, clamped alike on both faces or not at all, and dipped for one
@@ -134,5 +140,8 @@ and sums that the compiler couldn't prove safe are checked at run time.
     that at any greater depth.
   - On four bundles of eight layers, each layer is paler on average than the one outside it.
 - The SVG, including each block's place and size against the bundle, and the opened cloth's shades.
+- Which folds and blocks each dip has, after `unclamp`, `open` or neither.
 - Reading recipes, pleats and triangles, the command line, that the picture is of the recipe and the
   options that were given, and writing the files, each to a place of its own.
+
+Memory is only measured, by hand: twenty dips took at most 1.5 times as much as one.

@@ -166,6 +166,35 @@ pub proof fn dye_comes_from_the_vat(baths: [Bath], grid: Grid, at: Size) {
     or any bath in baths { dose_from(bath, grid, at / 3) != 0 }
 }
 
+// Compares the cloth with one of its dips and without it.
+pub proof fn a_dip_only_adds(baths: [Bath], dip: Size, grid: Grid, at: Size) {
+  require at < 3 * grid.count(), dip < baths.size
+
+  claim if ppm(baths.without(dip), grid) returns first and ppm(baths, grid) returns second {
+    (before, after) = (sample(first, grid, at), sample(second, grid, at))
+
+    // It makes no pixel paler, and changes none that it pinches or doesn't reach.
+    after <= before
+      and (after == before
+        or (not keeps_dry(baths[dip], grid, at / 3) and reaches(baths[dip], grid, u32(at / 3))))
+  }
+
+  sum_without(baths, dip, bath => dose_from(bath, grid, at / 3))
+  dose_has_a_cause(baths[dip], grid, at / 3)
+  more_is_never_paler(baths.without(dip), baths, grid, at)
+}
+
+// The same dips in another order give the same color.
+pub proof fn order_is_ignored(baths: [Bath], shuffled: [Bath], grid: Grid, at: Size) {
+  require at < 3 * grid.count(), is_permutation(baths, shuffled)
+
+  claim if ppm(baths, grid) returns first and ppm(shuffled, grid) returns second {
+    sample(first, grid, at) == sample(second, grid, at)
+  }
+
+  permutation_sum(baths, shuffled, bath => dose_from(bath, grid, at / 3))
+}
+
 // In any dip, an open face that's clear of any pinch is dyed within a second, and deep blue in ten
 // minutes.
 pub proof fn open_face_takes_dye(baths: [Bath], dip: Size, grid: Grid, at: Size) {

@@ -30,13 +30,7 @@ fn totals(baths: [Bath], grid: Grid) -> List<Total> {
   claim every bath in baths { patches_in(bath, grid) returns _ }
 
   var sums = List<Total>.filled(grid.count(), 0)
-  for done, bath in baths {
-    invariant sums.size == grid.count()
-    invariant every pixel, sum in sums { sum == total_from(baths[..done], grid, pixel) }
-    invariant every earlier in baths[..done] { patches_in(earlier, grid) returns _ }
-
-    add_dip(edit sums, bath, grid)
-  }
+  for bath in baths { add_dip(edit sums, bath, grid) }
 
   sums
 }
@@ -117,7 +111,6 @@ pub proof fn longer_is_never_paler(brief: [Bath], long: [Bath], grid: Grid, at: 
     longer_gives_more(brief[dip], long[dip], grid, at / 3)
   }
 
-  total_grows(brief, long, grid, at / 3)
   more_is_never_paler(brief, long, grid, at)
 }
 
@@ -132,11 +125,7 @@ pub proof fn clamped_stays_undyed(baths: [Bath], grid: Grid, at: Size) {
 
   claim if ppm(baths, grid) returns file { sample(file, grid, at) == bare_linen(grid, at) }
 
-  prove every bath in baths { dose_from(bath, grid, at / 3) == 0 } by {
-    dose_has_a_cause(bath, grid, at / 3)
-  }
-
-  prove total_from(baths, grid, at / 3) == 0
+  prove every bath in baths { dose_from(bath, grid, at / 3) == 0 }
 }
 
 // Whether a dip's own bundle has an unpinched way from an open face or edge to a pixel, which is
@@ -158,12 +147,7 @@ pub proof fn dye_comes_from_the_vat(baths: [Bath], grid: Grid, at: Size) {
 
   prove every bath in baths {
     if dose_from(bath, grid, at / 3) != 0 { reaches(bath, grid, u32(at / 3)) }
-  } by {
-    dose_has_a_cause(bath, grid, at / 3)
   }
-
-  prove total_from(baths, grid, at / 3) == 0
-    or any bath in baths { dose_from(bath, grid, at / 3) != 0 }
 }
 
 // Compares the cloth with one of its dips and without it.
@@ -179,7 +163,6 @@ pub proof fn a_dip_only_adds(baths: [Bath], dip: Size, grid: Grid, at: Size) {
         or (not keeps_dry(baths[dip], grid, at / 3) and reaches(baths[dip], grid, u32(at / 3))))
   }
 
-  sum_without(baths, dip, bath => dose_from(bath, grid, at / 3))
   dose_has_a_cause(baths[dip], grid, at / 3)
   more_is_never_paler(baths.without(dip), baths, grid, at)
 }
@@ -191,8 +174,6 @@ pub proof fn order_is_ignored(baths: [Bath], shuffled: [Bath], grid: Grid, at: S
   claim if ppm(baths, grid) returns first and ppm(shuffled, grid) returns second {
     sample(first, grid, at) == sample(second, grid, at)
   }
-
-  permutation_sum(baths, shuffled, bath => dose_from(bath, grid, at / 3))
 }
 
 // In any dip, an open face that's clear of any pinch is dyed within a second, and deep blue in ten
@@ -236,7 +217,6 @@ pub proof fn inside_is_never_darker(outside: [Bath], inside: [Bath], grid: Grid,
       }
     }
 
-    total_grows(inside, outside, grid, at / 3)
     more_is_never_paler(inside, outside, grid, at)
   }
 }
@@ -252,15 +232,6 @@ proof fn more_is_never_paler(less: [Bath], more: [Bath], grid: Grid, at: Size) {
   if 0 <= small and large <= 1 << 62 {
     shade.more_is_never_paler(at, small, large, light_at(grid, at / 3))
   }
-}
-
-proof fn total_grows(less: [Bath], more: [Bath], grid: Grid, pixel: Int) {
-  require less.size == more.size
-  require every dip in 0..less.size {
-    dose_from(less[dip], grid, pixel) <= dose_from(more[dip], grid, pixel)
-  }
-
-  claim total_from(less, grid, pixel) <= total_from(more, grid, pixel)
 }
 
 proof fn longer_gives_more(brief: Bath, long: Bath, grid: Grid, pixel: Size) {

@@ -1,7 +1,10 @@
 # Notes
 
 ## Open questions
-None.
+- Should dye bleed in under the blocks? The ticket for `--bleed` averages every pixel, which would
+  tint pinched cloth, but SPEC.md and rule 3 say that it stays undyed. The rule is kept: a pixel gets
+  nothing from a dip that pinches it. It still counts, as undyed cloth, in its neighbors' averages. So
+  a block's outline stays sharp, and the cloth just outside it is paler than that farther off.
 
 ## Rules that must always hold
 1. Every point of my cloth belongs to exactly one facet, however I fold it.
@@ -19,6 +22,11 @@ None.
    farther in than one does.
 9. On an open face, two dips of 10m match one of 40m, within 1 in red, green and blue.
 10. Twenty dips take at most twice the memory of one.
+11. Without `--bleed`, with `--bleed 0` or with a bleed of less than a pixel, the pictures are the
+    same, byte for byte.
+12. Bleeding carries dye no farther than its millimeters across or down, and gives no pixel more from
+    a dip than the most that its square had from that dip.
+13. The widest bleed takes at most twice as long as none.
 
 ## Other rules
 - Cloth is fully clamped if it has a block in front of it and a block behind it. A block on one side
@@ -26,6 +34,11 @@ None.
 - A fold goes through the whole bundle, and can't move only the top few layers.
 - A layer of a thick bundle needn't be paler than the one outside it, since dye also comes in at the
   edges and the linen is a little uneven. Rule 6 says what does hold.
+- Rules 5, 6, 8 and 9 compare cloths that have the same bleed. In rule 6, the open face takes in the
+  spot's whole square.
+- A bleed's average is rounded up to a whole unit of dye, so a dyed pixel never loses all of it.
+- A pixel whose middle is exactly the bleed away is in the square. Pixels needn't be quite square, so
+  a bleed may take in more of them one way than the other.
 - A block that's too thin for the picture gets no warning.
 - A fold while a block is on is a mistake. After a dip, its message mentions `unclamp`.
 - A mistake in the recipe is reported before a `--dip` or an `--after` that doesn't fit its dips.

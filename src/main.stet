@@ -3,6 +3,7 @@ import cli
 import io
 import system
 import time
+import ./bleeding { Bleed, Spread }
 import ./diagram
 import ./grid { Grid, Span }
 import ./picture
@@ -13,15 +14,18 @@ import ./shade { Dip }
 // Previews a folded and clamped indigo pattern.
 data Options {
   recipe: cli.FileOrDash,
-  cloth: cli.File?,   // where to save the opened cloth as PPM, if not in cloth.ppm
-  steps: cli.File?,   // where to save the folding steps as SVG, if not in steps.svg
-  size: Span = 1200,  // pixels along the cloth's longer side
-  dip: Times?,        // a time to try for all the dips, or one for each, as in 10m,45s
-  after: Int?,        // stop after this dip of the recipe, counting from 1
-  facets: Bool,       // list each facet's position, orientation and layer
+  cloth: cli.File?,    // where to save the opened cloth as PPM, if not in cloth.ppm
+  steps: cli.File?,    // where to save the folding steps as SVG, if not in steps.svg
+  size: Span = 1200,   // pixels along the cloth's longer side
+  dip: Times?,         // a time to try for all the dips, or one for each, as in 10m,45s
+  after: Int?,         // stop after this dip of the recipe, counting from 1
+  bleed: Bleed = 0.0,  // millimeters that the wet dye spreads after each dip
+  facets: Bool,        // list each facet's position, orientation and layer
 }
 
-Options is cli.Cli { recipe as "RECIPE", dip as "--dip TIME" }
+Options is cli.Cli {
+  recipe as "RECIPE", dip as "--dip TIME", bleed as "--bleed MM"
+}
 
 data Times { each: List<Dip> }
 
@@ -107,7 +111,8 @@ fn run(options: Options) {
   var plan = read_recipe(options.recipe.path())
   adjust(edit plan, options)
   baths = plan.baths()
-  ppm = picture.ppm(baths, Grid.new(plan.cloth, options.size))
+  pixels = Grid.new(plan.cloth, options.size)
+  ppm = picture.ppm(baths, pixels, Spread.new(options.bleed, pixels))
 
   // Two new files can only be compared once one of them exists.
   save_cloth(cloth_path, ppm)

@@ -254,3 +254,88 @@ test "a mistake is refused even if --after stops before it" with scenarios {
     expect result.exit_code == 1 and result.stdout == "" and result.stderr.contains("unclamp")
   })
 }
+
+const thirds = "cloth 300 100\npleat 3 from left\ndip 4s\n"
+
+// Returns the pixels of a row, in a cloth of 300 by 100.
+fn row_of(file: [u8], row: Int) -> List<List<u8>> {
+  bytes = file.strip_prefix("P6\n300 100\n255\n") else panic("the header is wrong")
+  bytes[900 * row..900 * (row + 1)].chunks(3).map(color => copy color)
+}
+
+test "--bleed softens the step at a crease, and leaves the cloth beyond it bare" with scenarios {
+  with_tool(() => {
+    [bare, sharp, soft] = ["--dip 0s", "", "--bleed 8"].map(
+      option => row_of(pictures(thirds, "--size 300 {option}").0, 50)
+    ) else panic("there are three")
+    expect sharp[105..195] == bare[105..195]
+    expect soft[105][0] < bare[105][0] and soft[195][0] < bare[195][0]
+    expect soft[115..186] == bare[115..186]
+
+    // Dividing by the bare linen's red leaves out its thick and thin threads.
+    paleness = List.filled_by(300, column => F64(soft[column][0]) / F64(bare[column][0]))
+    expect every column in 92..108 { 0.0 < paleness[column + 1] - paleness[column] < 0.06 }
+  })
+}
+
+test "--bleed changes only the cloth, and nothing if it's less than a pixel" with scenarios {
+  (size, bleed, is_same) =
+    each((300, "8", false), (300, "0", true), (60, "2.5", true), (60, "5", false))
+  stderr = "300 x 100 mm of cloth folds to 100 x 100 mm, in 3 facets.\n"
+  stdout = """
+    layer  on cloth  in bundle  face  turn   area
+        1  250,50    50,50      up       0  10000
+        2  150,50    50,50      down     0  10000
+        3  50,50     50,50      up       0  10000
+
+    """
+  with_tool(() => {
+    (cloth, steps) = pictures(thirds, "--size {size}")
+    expect run_command("- --size {size} --facets --bleed {bleed}", input: thirds)
+      == CommandResult { stdout, stderr }
+    expect (saved("cloth.ppm") == cloth) == is_same and saved("steps.svg") == steps
+  })
+}
+
+test "--bleed works with --dip and --after" with scenarios {
+  whole = "cloth 200 100\nfold over left\ndip 1m\nopen\nfold over top\ndip 1m\nopen\ndip 1m\n"
+  written = "cloth 200 100\nfold over left\ndip 10s\nopen\nfold over top\ndip 45s\n"
+  with_tool(() => {
+    wanted = pictures(written, "--size 200 --bleed 20")
+    result =
+      run_command("- --size 200 --facets --dip 10s,45s,5m --after 2 --bleed 20", input: whole)
+    expect result.exit_code == 0 and result.stderr.contains("dip 2:")
+    expect (saved("cloth.ppm"), saved("steps.svg")) == wanted
+    expect result.stdout == """
+      dip 1
+      layer  on cloth  in bundle  face  turn   area
+          1  50,50     50,50      down     0  10000
+          2  150,50    50,50      up       0  10000
+      dip 2
+      layer  on cloth  in bundle  face  turn   area
+          1  100,25    100,25     down   180  10000
+          2  100,75    100,25     up       0  10000
+
+      """
+  })
+}
+
+test "a bleed may be wider than the cloth" with scenarios {
+  with_tool(() => {
+    result = run_command("- --size 60 --bleed 20", input: "cloth 10 10\ndip 10m\n")
+    expect result.exit_code == 0 and result.stderr.contains("in 1 facet")
+    expect saved("cloth.ppm") == pictures("cloth 10 10\ndip 10m\n", "--size 60 --bleed 10").0
+  })
+}
+
+test "a --bleed that isn't from 0 to 20 exits with 2, names itself and saves nothing"
+    with scenarios {
+  bleed = each("20.5", "-1", "nan", "inf", "4mm", "2,5", "")
+  with_tool(() => {
+    result = run_command("- --facets --bleed {bleed}", input: thirds)
+    expect result.exit_code == 2
+      and result.stdout == ""
+      and result.stderr.lines()[0].contains("--bleed")
+    expect read_file_bytes("cloth.ppm") is none and read_file("steps.svg") is none
+  })
+}

@@ -1,6 +1,7 @@
 // The opened cloth, as a picture, and the rules that its file keeps.
 import parallel
 import ./bath { Bath }
+import ./bleeding { Spread, no_spread }
 import ./grid { Grid }
 import ./linen
 import ./shade { Total }
@@ -24,25 +25,34 @@ spec fn total_from(baths: [Bath], grid: Grid, pixel: Int) -> Int {
 }
 
 // Adds up each pixel's dye. Only one dip's patches are in memory at a time.
-fn totals(baths: [Bath], grid: Grid) -> List<Total> {
+fn totals(baths: [Bath], grid: Grid, spread: Spread) -> List<Total> {
   claim result.size == grid.count()
   claim every pixel, total in result { total == total_from(baths, grid, pixel) }
   claim every bath in baths { patches_in(bath, grid) returns _ }
 
   var sums = List<Total>.filled(grid.count(), 0)
-  for bath in baths { add_dip(edit sums, bath, grid) }
+  for bath in baths { add_dip(edit sums, bath, grid, spread) }
 
   sums
 }
 
-fn add_dip(edit sums: [Total], bath: Bath, grid: Grid) {
+fn add_dip(edit sums: [Total], bath: Bath, grid: Grid, spread: Spread) {
   require sums.size == grid.count()
 
   claim every pixel, sum in sums { sum == (old sums)[pixel] + dose_from(bath, grid, pixel) }
   claim patches_in(bath, grid) returns _
 
   patches = patches_in(bath, grid)
-  sums.parallel_each((pixel, edit sum) => { sum += shade.dose(patches[pixel], bath.time) })
+  if spread == no_spread {
+    sums.parallel_each((pixel, edit sum) => { sum += shade.dose(patches[pixel], bath.time) })
+    return
+  }
+
+  doses = parallel.map(patches, patch => shade.dose(patch, bath.time))
+  bled = bleeding.averages(doses, grid, spread)
+  sums.parallel_each((pixel, edit sum) => {
+    if not patches[pixel].is_pinched { sum += bled[pixel] }
+  })
 }
 
 fn light_at(grid: Grid, pixel: Int) -> shade.Share {
@@ -54,26 +64,26 @@ spec fn is_color_of(byte: Int, total: Int, grid: Grid, at: Size) -> Bool {
 }
 
 // Returns the red, green and blue of each pixel, row by row.
-fn dyed(baths: [Bath], grid: Grid) -> List<u8> {
+fn dyed(baths: [Bath], grid: Grid, spread: Spread = no_spread) -> List<u8> {
   claim result.size == 3 * grid.count()
   claim every at, byte in result { is_color_of(byte, total_from(baths, grid, at / 3), grid, at) }
   claim every bath in baths { patches_in(bath, grid) returns _ }
 
-  dye = totals(baths, grid)
+  dye = totals(baths, grid, spread)
   lights = parallel.filled_by(grid.count(), pixel => light_at(grid, pixel))
   parallel.filled_by(3 * grid.count(), at => shade.color_byte(at, dye[at / 3], lights[at / 3]))
 }
 
-pub fn ppm(baths: [Bath], grid: Grid) -> List<u8> {
+pub fn ppm(baths: [Bath], grid: Grid, spread: Spread = no_spread) -> List<u8> {
   claim result.size == header(grid).size + 3 * grid.count()
-  claim if dyed(baths, grid) returns samples { result == header(grid) + samples }
+  claim if dyed(baths, grid, spread) returns samples { result == header(grid) + samples }
 
   // The total of what each dip would give fresh cloth gives the color.
   claim every at in 0..3 * grid.count() {
     is_color_of(sample(result, grid, at), total_from(baths, grid, at / 3), grid, at)
   }
 
-  concat(["P6\n{grid.columns} {grid.rows}\n255\n", dyed(baths, grid)])
+  concat(["P6\n{grid.columns} {grid.rows}\n255\n", dyed(baths, grid, spread)])
 }
 
 spec fn header(grid: Grid) -> [u8] {

@@ -8,9 +8,9 @@ import ./shade { Dip }
 fn Bath.lasting(self, time: Dip) -> Bath { Bath { ..self, time } }
 
 // Returns the average red of each layer, from the back to the front. More red is paler.
-fn paleness(bath: Bath) -> List<Int> {
+fn paleness(bath: Bath, bleed: bleeding.Bleed) -> List<Int> {
   (stack, grid) = (bath.stack(), Grid.new(bath.cloth, 160))
-  bytes = dyed([bath], grid)
+  bytes = dyed([bath], grid, Spread.new(bleed, grid))
   var reds = List.filled(stack.layers.size, List<Int>())
   for pixel in 0..grid.count() {
     reds[stack.layer_of(grid.spot(pixel))].push(Int(bytes[3 * pixel]))
@@ -26,7 +26,7 @@ test "layers get paler from each face toward the middle" {
     "pleat 2 from top\ntriangles 45 from left",
     "pleat 4 from top\npleat 2 from left\nblock both circle 50%,50% 20",
   )
-  layers = paleness(bath_of("cloth 480 480\n{folds}").lasting(5m))
+  layers = paleness(bath_of("cloth 480 480\n{folds}").lasting(5m), each(0.0, 20.0))
   expect layers.size == 8
   expect every depth in 0..3 { layers[depth] < layers[depth + 1] }
   expect every depth in 0..3 { layers[7 - depth] < layers[6 - depth] }
@@ -98,8 +98,9 @@ test "a block that's cut to fit a triangle leaves no dye along the folds" {
 test "on an open face, two dips match one that's four times as long" (micros: u32) {
   flat = bath_of("cloth 90 60")
   (grid, time) = (Grid.new(flat.cloth, 12), each(10m, 1us * Int(micros)))
-  (twice, once) =
-    (dyed([flat.lasting(time), flat.lasting(time)], grid), dyed([flat.lasting(time * 4)], grid))
+  spread = Spread.new(each(0.0, 20.0), grid)
+  twice = dyed([flat.lasting(time), flat.lasting(time)], grid, spread)
+  once = dyed([flat.lasting(time * 4)], grid, spread)
   expect every at, byte in twice { (Int(byte) - Int(once[at])).abs() <= 1 }
 }
 
@@ -135,7 +136,8 @@ test "a dip never pales the cloth, and leaves what it pinches just as it was" (
 ) {
   (baths, bath) = (earlier.map(sample => sample.bath()), last.bath())
   grid = Grid.new(bath.cloth, 12)
-  (before, after) = (dyed(baths, grid), dyed(baths + [bath], grid))
+  spread = Spread.new(each(0.0, 20.0), grid)
+  (before, after) = (dyed(baths, grid, spread), dyed(baths + [bath], grid, spread))
   for at, byte in after {
     expect byte <= before[at]
     followed = model.follow(grid.spot(at / 3), bath.folds) else continue
@@ -146,7 +148,16 @@ test "a dip never pales the cloth, and leaves what it pinches just as it was" (
 test "neither the order of the dips nor a dip of 0s changes the cloth" (dips: [Sample; 3]) {
   (a, b, c) = (dips[0].bath(), dips[1].bath(), dips[2].bath())
   grid = Grid.new(a.cloth, 12)
-  expect dyed([a, b, c], grid) == dyed([c, a, b.lasting(0s), b], grid)
+  spread = Spread.new(each(0.0, 20.0), grid)
+  expect dyed([a, b, c], grid, spread) == dyed([c, a, b.lasting(0s), b], grid, spread)
+}
+
+test "a small opening in a block still takes dye, though the widest bleed pales it" {
+  bath = bath_of("cloth 100 100\nblock both ring 50,50 6 80").lasting(1s)
+  grid = Grid.new(bath.cloth, each(5, 15, 101))
+  red = 3 * Int(grid.pixel(point(50, 50)))
+  bled = dyed([bath], grid, Spread.new(20.0, grid))
+  expect dyed([bath], grid)[red] < bled[red] < dyed([], grid)[red]
 }
 
 const moons: Str = embed "../examples/moons.txt"

@@ -1,5 +1,5 @@
 fn color(distance: F64?, dip: Dip) -> List<u8> {
-  total = dose(Patch { distance, uptake: 1 }, dip)
+  total = dose(Patch { distance, uptake: 1, is_pinched: false }, dip)
   List.filled_by(3, at => color_byte(at, total, light_of(1)))
 }
 

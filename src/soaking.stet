@@ -19,8 +19,9 @@ const inner_margin = 13.0
 
 // What a pixel's dye from one dip depends on, apart from the dipping time.
 pub data Patch {
-  distance: F64?,  // How far dye has to creep to get here, or none if it can't.
-  uptake: F32,     // How much of the dye that gets here it holds, where 1 is usual.
+  distance: F64?,    // How far dye has to creep to get here, or none if it can't.
+  uptake: F32,       // How much of the dye that gets here it holds, where 1 is usual.
+  is_pinched: Bool,  // If so, dye can't even bleed here.
 }
 
 pub spec fn Patch.is_at_surface(self) -> Bool { @distance is some(distance) and distance <= 0.0 }
@@ -134,6 +135,7 @@ pub fn patches(bundle: Bundle, grid: Grid) -> List<Patch> {
   parallel.filled_by(grid.count(), pixel => Patch {
     distance: distances[pixel],
     uptake: surveys[pixel].uptake,
+    is_pinched: surveys[pixel].site.is_pinched,
   })
 }
 

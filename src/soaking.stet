@@ -102,6 +102,10 @@ pub fn patches(bundle: Bundle, grid: Grid) -> List<Patch> {
     if is_fully_clamped(bundle, grid.spot(pixel)) { patch.distance is none }
   }
 
+  claim every pixel, patch in result {
+    patch.is_pinched == is_fully_clamped(bundle, grid.spot(pixel))
+  }
+
   // Dye gets in only where the bundle is open.
   claim every pixel, patch in result {
     if patch.distance is some(distance) { has_way_from_vat(bundle, grid, u32(pixel), distance) }

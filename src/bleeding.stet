@@ -123,12 +123,7 @@ fn corner_sums(doses: [Dose], grid: Grid) -> List<List<Int>> {
   claim every row, line in result { are_corner_sums(line, doses, grid, row) }
 
   var sums: List<List<Int>> = [List.filled(grid.columns + 1, 0)]
-  for row in 0..grid.rows {
-    invariant sums.size == row + 1
-    invariant every done, line in sums { are_corner_sums(line, doses, grid, done) }
-
-    sums.push(sums_below(sums[row], doses, grid, row))
-  }
+  for row in 0..grid.rows { sums.push(sums_below(sums[row], doses, grid, row)) }
 
   sums
 }
@@ -146,12 +141,6 @@ fn sums_below(above: [Int], doses: [Dose], grid: Grid, row: Size) -> List<Int> {
 
   var below = copy above, so_far = 0
   for column in 0..grid.columns {
-    invariant so_far == row_sum(doses, grid, row, 0, column)
-    invariant below.size == above.size
-    invariant every at, sum in below {
-      sum == above[at] + if at <= column { row_sum(doses, grid, row, 0, at) } else { 0 }
-    }
-
     so_far += doses[row * grid.columns + column]
     below[column + 1] += so_far
   }
@@ -179,18 +168,8 @@ pub proof fn more_gives_more(less: [Int], more: [Int], grid: Grid, spread: Sprea
   (top, bottom) = around(pixel / grid.columns, spread.down, grid.rows)
   prove every row in top..bottom {
     row_sum(less, grid, row, left, right) <= row_sum(more, grid, row, left, right)
-  } by {
-    prove every at in row * grid.columns + left..row * grid.columns + right {
-      0 <= at < less.size and less[at] <= more[at]
-    } by {
-      pixel_is_at(grid, at, row, at - row * grid.columns)
-      prove is_in_square(grid, spread, pixel, at)
-    }
-
-    row_sum_grows(less, more, grid, row, left, right)
   }
 
-  area_sum_grows(less, more, grid, top, bottom, left, right)
   quotient_grows(
     area_sum(less, grid, top, bottom, left, right),
     area_sum(more, grid, top, bottom, left, right),

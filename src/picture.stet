@@ -143,7 +143,6 @@ pub proof fn no_bleed_changes_nothing(bath: Bath, grid: Grid) {
   claim every pixel in 0..grid.count() {
     amount_from(bath, grid, no_spread, pixel) == dose_from(bath, grid, pixel)
   } by {
-    bleeding.alone_in_square(grid, pixel)
     bleeding.stays_within_square(doses_from(bath, grid), grid, no_spread, pixel)
     prove if pinches(bath, grid, pixel) { dose_from(bath, grid, pixel) == 0 }
   }
@@ -277,7 +276,6 @@ pub proof fn open_face_keeps_dye(bath: Bath, grid: Grid, spread: Spread, pixel: 
 
   patch = patches_in(bath, grid)[pixel]
   shade.surface_takes_dye(patch, bath.time, 0, shade.dose(patch, bath.time), 1024)
-  prove dose_from(bath, grid, pixel) > 0
   bleeding.some_dye_stays(doses_from(bath, grid), grid, spread, pixel)
 }
 
@@ -381,14 +379,6 @@ proof fn inside_gives_less(outside: Bath, inside: Bath, grid: Grid, pixel: Size)
   }
 }
 
-proof fn dose_has_a_cause(bath: Bath, grid: Grid, pixel: Size) {
-  require pixel < grid.count()
-
-  claim if dose_from(bath, grid, pixel) != 0 {
-    not keeps_dry(bath, grid, pixel) and reaches(bath, grid, u32(pixel))
-  }
-}
-
 proof fn longer_bleeds_more(brief: Bath, long: Bath, grid: Grid, spread: Spread, pixel: Size) {
   require pixel < grid.count()
   require identical(long, Bath { ..brief, time: long.time }), brief.time <= long.time
@@ -417,8 +407,6 @@ proof fn inside_bleeds_less(outside: Bath, inside: Bath, grid: Grid, spread: Spr
   } by {
     inside_gives_less(outside, inside, grid, other)
   }
-
-  prove is_in_square(grid, spread, pixel, pixel) and not pinches(outside, grid, pixel)
 
   bleeding.more_gives_more(doses_from(inside, grid), doses_from(outside, grid), grid, spread, pixel)
 }
@@ -458,7 +446,5 @@ proof fn amount_has_a_cause(bath: Bath, grid: Grid, spread: Spread, pixel: Size)
     if dose_from(bath, grid, other) != 0 {
       patches_in(bath, grid) returns _ and bath.time != 0s and reaches(bath, grid, u32(other))
     }
-  } by {
-    dose_has_a_cause(bath, grid, other)
   }
 }

@@ -7,12 +7,6 @@ proof fn quotient_grows(less: Int, more: Int, count: Int) {
   claim less.ceil_div(count) <= more.ceil_div(count)
 }
 
-proof fn pixel_is_at(grid: Grid, pixel: Int, row: Int, column: Int) {
-  require 0 <= row < grid.rows, 0 <= column < grid.columns, pixel == row * grid.columns + column
-
-  claim 0 <= pixel < grid.count() and pixel / grid.columns == row and pixel % grid.columns == column
-}
-
 proof fn corners_give_area(doses: [Int], grid: Grid, top: Int, bottom: Int, left: Int, right: Int) {
   require 0 <= top <= bottom, 0 <= left <= right
   decreases bottom
@@ -34,32 +28,6 @@ proof fn row_splits(doses: [Int], grid: Grid, row: Int, left: Int, right: Int) {
 
   claim row_sum(doses, grid, row, left, right)
     == row_sum(doses, grid, row, 0, right) - row_sum(doses, grid, row, 0, left)
-}
-
-proof fn row_sum_grows(less: [Int], more: [Int], grid: Grid, row: Int, left: Int, right: Int) {
-  require less.size == more.size
-  require every at in row * grid.columns + left..row * grid.columns + right {
-    0 <= at < less.size and less[at] <= more[at]
-  }
-
-  claim row_sum(less, grid, row, left, right) <= row_sum(more, grid, row, left, right)
-}
-
-proof fn area_sum_grows(
-  less: [Int],
-  more: [Int],
-  grid: Grid,
-  top: Int,
-  bottom: Int,
-  left: Int,
-  right: Int,
-) {
-  require every row in top..bottom {
-    row_sum(less, grid, row, left, right) <= row_sum(more, grid, row, left, right)
-  }
-
-  claim area_sum(less, grid, top, bottom, left, right)
-    <= area_sum(more, grid, top, bottom, left, right)
 }
 
 proof fn even_row(doses: [Int], level: Int, grid: Grid, row: Int, left: Int, right: Int) {
@@ -90,13 +58,6 @@ proof fn even_area(
   }
 }
 
-proof fn row_has_pixel(doses: [Int], grid: Grid, row: Int, left: Int, right: Int, pixel: Size) {
-  require pixel < doses.size, every dose in doses { dose >= 0 }
-
-  claim row_sum(doses, grid, row, left, right)
-    >= if left <= pixel - row * grid.columns < right { doses[pixel] } else { 0 }
-}
-
 proof fn area_has_pixel(
   doses: [Int],
   grid: Grid,
@@ -116,6 +77,5 @@ proof fn area_has_pixel(
 
   if top < bottom {
     area_has_pixel(doses, grid, top, bottom - 1, left, right, pixel)
-    row_has_pixel(doses, grid, bottom - 1, left, right, pixel)
   }
 }

@@ -9,6 +9,7 @@ steps as an SVG.
     tmp/main examples/lattice.txt --dip 3m --size 600 --cloth brief.ppm --steps lattice.svg
     tmp/main examples/medallion.txt --facets
     tmp/main examples/moons.txt --dip 10m,45s --after 1
+    tmp/main examples/windows.txt --dip 1m --bleed 4
 
 The pictures go to cloth.ppm and steps.svg, unless you name others. `--size` is the pixels along the
 cloth's longer side (1200). `--dip` replaces the recipe's times, with one for all the dips or one for
@@ -88,6 +89,17 @@ two dips of 10m match one of 40m, but repeated dips creep no farther in than one
 A pixel is judged by its middle, so a block that's narrower than a pixel's diagonal may not show, or
 stop the dye. For thin sticks on a large cloth, raise `--size`.
 
+## Bleeding
+
+`--bleed MM`, from 0 to 20, lets the wet dye even out as it does on loosely woven linen, which softens
+the step where a dark layer meets a pale one. Each dip's dye bleeds once, and is then set. A pixel gets
+the average of that dip's dye over its *square*: the pixels whose middles are within MM of its own,
+both across and down the opened cloth, straight over creases. At the border only the cloth that's
+there counts, so hems don't fade. With no bleed, or less than a pixel, the square is just that pixel.
+
+Dye doesn't bleed into cloth that the dip pinches, so the blocks' outlines stay sharp. Only the PPM
+changes.
+
 ## What's proved
 
 Of each dip's folded bundle:
@@ -97,7 +109,18 @@ Of each dip's folded bundle:
   flap in front or behind as asked. A fold that's refused changes nothing.
 - A layer's face counts as open just when no block and no other layer covers it on that side.
 
-Of the bytes of the PPM that the command hands over to be saved (src/picture.stet):
+Of each dip's bleeding:
+
+- A pixel that the dip pinches gets nothing. Any other gets the average of its square, rounded up.
+  That's never more than the most that the square had, so no dye comes from beyond it.
+- The square reaches MM each way, to within a millionth of a pixel. With a bleed of 0, each pixel
+  keeps just the dye that it had.
+- Even dye stays even, right up to the hems.
+- A pixel on an open face, 6 mm or more from all the blocks of one face or the other, still has some
+  dye if the dip lasts a second.
+
+Of the bytes of the PPM that the command hands over to be saved (src/picture.stet), with any bleed.
+Cloths that are compared have the same bleed.
 
 - They're a header with the picture's width and height, and then three for each pixel.
 - A pixel's color depends only on its threads and on the sum of what each dip would give it on fresh
@@ -105,16 +128,17 @@ Of the bytes of the PPM that the command hands over to be saved (src/picture.ste
 - A dip that takes no time, or in which a pixel's middle has a block in front and a block behind,
   leaves that pixel just as it would be without that dip. If every dip is like that, it's bare linen.
   That's an off-white from 226,222,212 to 243,239,228, which depends only on its threads.
-- A dip changes a pixel only if that dip's bundle has a way from it back to an open face or edge, and
-  a pixel with no such dip is bare linen. The way goes between pixels that are neighbors or that touch
-  in the bundle, and none of them is pinched. It's also short enough for that one dip: under 1 mm for
-  a second, and twice that for four times as long. A layer counts as 2.5 mm, and a step across or down
-  as at least 0.3 of a pixel. That edge isn't pinched, buried, or inside any of the folds that were
-  found. Finding them is only tested.
-- A pixel on an open face, 6 mm or more from all the blocks of one face or the other, is darker than
-  bare linen if that dip lasts a second. If it lasts ten minutes, it's no paler than 32,56,107.
+- A dip changes a pixel only if that dip's bundle has a way from the pixel's square back to an open
+  face or edge, and a pixel with no such dip is bare linen. The way goes between pixels that are
+  neighbors or that touch in the bundle, and none of them is pinched. It's also short enough for that
+  one dip: under 1 mm for a second, and twice that for four times as long. A layer counts as 2.5 mm,
+  and a step across or down as at least 0.3 of a pixel. That edge isn't pinched, buried, or inside any
+  of the folds that were found. Finding them is only tested.
+- A pixel whose whole square is on an open face, 6 mm or more from all the blocks of one face or the
+  other, is darker than bare linen if that dip lasts a second. If it lasts ten minutes, it's no paler
+  than 32,56,107.
 - No way of folding or clamping the cloth, in any of the dips, makes a pixel darker than it would be
-  on such a face in that dip, for the same time.
+  with its square on such a face in that dip, for the same time.
 - Adding a dip, or lengthening any of them, never raises the red, green or blue of any pixel.
 
 The proofs are about runs that finish. They don't rule out a panic, or running out of memory. Indexes
@@ -138,10 +162,14 @@ and sums that the compiler couldn't prove safe are checked at run time.
   - On four bundles of 25 to 78 facets, clamped alike on both faces or not at all, and dipped for one
     minute to four hours: the unpinched cloth under 0, 1, 2 or 3 layers is darker, on average, than
     that at any greater depth.
-  - On four bundles of eight layers, each layer is paler on average than the one outside it.
+  - On four bundles of eight layers, with no bleed or the widest, each layer is paler on average than
+    the one outside it.
+- That a bleed makes the step at a crease gradual, and that a small opening in a block is still
+  visibly tinted after the widest.
 - The SVG, including each block's place and size against the bundle, and the opened cloth's shades.
 - Which folds and blocks each dip has, after `unclamp`, `open` or neither.
 - Reading recipes, pleats and triangles, the command line, that the picture is of the recipe and the
   options that were given, and writing the files, each to a place of its own.
 
-Memory is only measured, by hand: twenty dips took at most 1.5 times as much as one.
+Memory and time are only measured, by hand: twenty dips took at most 1.5 times the memory of one, and
+the widest bleed at most 1.4 times as long as none.

@@ -29,6 +29,14 @@ printf 'cloth 2000 1000\npleat 32 from left\npleat 32 from top\ndip 1h\n' > thic
 expect_ppm cloth.ppm 2000 1000
 test "$(wc -l < facets)" -eq 1025
 
+# Every pixel's square is the whole cloth. Adding each one up afresh would take minutes.
+printf 'cloth 10 10\ndip 10m\n' > scrap
+for size in 600 2000; do
+  "$PROGRAM" scrap --size "$size" --bleed 20 2> summary
+  expect_ppm cloth.ppm "$size" "$size"
+  grep -q 'in 1 facet' summary
+done
+
 # Twenty dips, each in a new bundle.
 echo 'cloth 600 400' > twenty
 for pleats in $(seq 2 21); do

@@ -87,7 +87,8 @@ Each dip gives a spot the dye that it would give fresh cloth, and the amounts ad
 two dips of 10m match one of 40m, but repeated dips creep no farther in than one does.
 
 A pixel is judged by its middle, so a block that's narrower than a pixel's diagonal may not show, or
-stop the dye. For thin sticks on a large cloth, raise `--size`.
+stop the dye. A pixel that has an open edge in it takes that edge's dye all over. For thin sticks or
+brief dips on a large cloth, raise `--size`.
 
 ## Bleeding
 
@@ -97,8 +98,8 @@ the average of that dip's dye over its *square*: the pixels whose middles are wi
 both across and down the opened cloth, straight over creases. At the border only the cloth that's
 there counts, so hems don't fade. With no bleed, or less than a pixel, the square is just that pixel.
 
-Dye doesn't bleed into cloth that the dip pinches, so the blocks' outlines stay sharp. Only the PPM
-changes.
+Dye doesn't bleed into cloth that the dip pinches, so the blocks' outlines stay sharp. It does reach
+the cloth beyond a pinched strip that's narrower than MM. Only the PPM changes.
 
 ## What's proved
 
@@ -111,34 +112,33 @@ Of each dip's folded bundle:
 
 Of each dip's bleeding:
 
-- A pixel that the dip pinches gets nothing. Any other gets the average of its square, rounded up.
-  That's never more than the most that the square had, so no dye comes from beyond it.
+- A pixel that the dip pinches gets nothing. Any other gets the average of its square, rounded up,
+  in which pinched pixels count as undyed.
+- That average is between the least and the most that the square had. So no dye comes from beyond the
+  square, and hems don't fade.
 - The square reaches MM each way, to within a millionth of a pixel. With a bleed of 0, each pixel
   keeps just the dye that it had.
-- Even dye stays even, right up to the hems.
-- A pixel on an open face, 6 mm or more from all the blocks of one face or the other, still has some
-  dye if the dip lasts a second.
+- A *clear* pixel is one on an open face, 6 mm or more from all the front blocks or from all the back
+  ones. It still has some dye if the dip lasts a second, though perhaps too little to see.
 
-Of the bytes of the PPM that the command hands over to be saved (src/picture.stet), with any bleed.
-Cloths that are compared have the same bleed.
+Of the PPM that the command hands over to be saved (src/picture.stet), at any one size and bleed:
 
-- They're a header with the picture's width and height, and then three for each pixel.
+- It has a header with the picture's width and height, and then three bytes for each pixel.
 - A pixel's color depends only on its threads and on the sum of what each dip would give it on fresh
   cloth. The order of the dips changes nothing.
 - A dip that takes no time, or in which a pixel's middle has a block in front and a block behind,
   leaves that pixel just as it would be without that dip. If every dip is like that, it's bare linen.
   That's an off-white from 226,222,212 to 243,239,228, which depends only on its threads.
-- A dip changes a pixel only if that dip's bundle has a way from the pixel's square back to an open
-  face or edge, and a pixel with no such dip is bare linen. The way goes between pixels that are
-  neighbors or that touch in the bundle, and none of them is pinched. It's also short enough for that
-  one dip: under 1 mm for a second, and twice that for four times as long. A layer counts as 2.5 mm,
-  and a step across or down as at least 0.3 of a pixel. That edge isn't pinched, buried, or inside any
-  of the folds that were found. Finding them is only tested.
-- A pixel whose whole square is on an open face, 6 mm or more from all the blocks of one face or the
-  other, is darker than bare linen if that dip lasts a second. If it lasts ten minutes, it's no paler
-  than 32,56,107.
-- No way of folding or clamping the cloth, in any of the dips, makes a pixel darker than it would be
-  with its square on such a face in that dip, for the same time.
+- A dip changes a pixel only if dye has a way to the pixel's square from an open face or edge of that
+  dip's bundle. The way goes between pixels that are neighbors or that touch in the bundle, and none
+  of them is pinched.
+- That way is short enough for that one dip's time. How many millimeters that allows is only tested.
+- An edge lets dye in only if it isn't pinched, buried, or inside any of the folds that were found.
+  Finding them is only tested.
+- A pixel whose whole square is clear is darker than bare linen if that dip lasts a second. If it
+  lasts ten minutes, the pixel is no paler than 32,56,107.
+- No way of folding or clamping the cloth for a dip makes a pixel darker than it would be with its
+  whole square clear, for the same time.
 - Adding a dip, or lengthening any of them, never raises the red, green or blue of any pixel.
 
 The proofs are about runs that finish. They don't rule out a panic, or running out of memory. Indexes
@@ -148,12 +148,12 @@ and sums that the compiler couldn't prove safe are checked at run time.
 
 - That a fold which crosses the bundle is accepted.
 - The geometry under those proofs: which points a crease moves, where each facet lies and which way
-  up, what a block or a layer covers, how far away a block is, which pixel is at a place, and how long
-  a diagonal step is. Folding is compared with a model that follows single points.
+  up, what a block or a layer covers, how far away a block is, and which pixel is at a place.
+  Folding is compared with a model that follows single points.
 - Which folds go around which layers, and that dye does get in at every open edge. Edges are compared
   with maps made by hand, and with that model on crossed folds, triangles and random folds. Flaps
   that lie side by side have the same open edges, whichever is folded first.
-- That dye goes on from where it gets in, and takes the easiest way.
+- That dye goes on from where it gets in and takes the easiest way, and how far it gets in a given time.
 - That a further dip does darken cloth that's already dyed, and that on an open face two dips match
   one that's four times as long, within 1 in red, green and blue.
 - That inner layers are paler in one dip, and not just never darker:

@@ -37,4 +37,19 @@ expect_sum 3164362078
 expect_within 8 "$pleated\npleat 266 from left" 12000
 expect_sum 4146904703
 
+# Every way to fold a bolt down to a small bundle, lying either way, and with or without a block.
+for lie in '12000 360:top:right:' '360 12000:left:top:block both circle 50%,50% 9'; do
+  IFS=: read -r cloth side end block <<< "$lie"
+  for folds in \
+    "pleat 8 from $side\ntriangles 45 from $end" \
+    "fold over 0,0 onto 40,40\nfold under $side\npleat 4 from $side\npleat 266 from $end" \
+    "fold over $side\nfold over $side\nfold under $side\ntriangles 60 from $end" \
+    "pleat 266 from $end\npleat 8 from $side" \
+    "pleat 8 from $side\npleat 133 from $end\nfold over 0,0 onto 70%,60%" \
+    "pleat 8 from $side$(printf "\nfold over $end%.0s" $(seq 9))"
+  do
+    expect_within 1 "cloth $cloth\n$folds\n$block" 1200
+  done
+done
+
 exit $status

@@ -27,6 +27,8 @@
 12. Bleeding carries dye no farther than its millimeters across or down, and gives no pixel more from
     a dip than the most that its square had from that dip.
 13. The widest bleed takes at most twice as long as none.
+14. A bolt of 12000 by 360 mm, in 45 mm triangles or squares, takes at most eight times as long at
+    `--size 12000` as it does left flat. At the usual size, it takes no longer than that flat run.
 
 ## Other rules
 - Cloth is fully clamped if it has a block in front of it and a block behind it. A block on one side

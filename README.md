@@ -170,6 +170,8 @@ and sums that the compiler couldn't prove safe are checked at run time.
 - Which folds and blocks each dip has, after `unclamp`, `open` or neither.
 - Reading recipes, pleats and triangles, the command line, that the picture is of the recipe and the
   options that were given, and writing the files, each to a place of its own.
+- That a 12 m bolt in thousands of facets takes at most eight times the processor time of a flat one
+  at `--size 12000`, and at the usual size no more than that flat one.
 
-Memory and time are only measured, by hand: twenty dips took at most 1.5 times the memory of one, and
+Memory and other times are only measured, by hand: twenty dips took at most 1.5 times the memory of one, and
 the widest bleed at most 1.4 times as long as none.

@@ -1,5 +1,6 @@
 // Finds how far dye has to creep to reach each pixel, by the easiest way: along the cloth, around
 // its folds, and through the layers that touch. Distances are in millimeters of loose cloth.
+import ./bands { Bands }
 import ./grid { Grid }
 
 // Soaking through one layer takes as long as creeping this far along it.
@@ -84,24 +85,29 @@ spec fn are_true_links(links: [Link], sites: [Site]) -> Bool {
 }
 
 type Search {
-  distances: List<F64?>,   // Those that are known so far.
-  waiting: Heap<Arrival>,  // The arrivals that the dye has yet to go on from.
+  distances: List<F64?>,  // Those that are known so far.
+  waiting: Bands,         // The arrivals that the dye has yet to go on from.
   links: List<Link>,
   has_links: List<Bool>,  // For each pixel. Few have any, so this saves looking.
 }
 
-fn Search.new(sites: [Site]) -> Search {
+fn Search.new(grid: Grid, sites: [Site]) -> Search {
   links = unnamed_links(sites)
   var has_links = List.filled(sites.size, false)
   for link in links { has_links[link.from] = true }
-  Search { distances: List.filled(sites.size, none), waiting: Heap(), links, has_links }
+
+  // Any order gives the same distances. With bands no wider than a step, few are found twice.
+  waiting = Bands.new(min(min(grid.pitch().x, grid.pitch().y) / 3.0, through_layer))
+  Search { distances: List.filled(sites.size, none), waiting, links, has_links }
 }
 
 spec fn Search.is_sound(self, grid: Grid, sites: [Site], sources: [Arrival]) -> Bool {
   @distances.size == sites.size
     and sites.size == grid.count()
     and are_true_links(@links, sites)
-    and (every arrival in @waiting.items() { has_way(grid, sites, sources, arrival) })
+    and (every arrival: Arrival {
+      if @waiting.has(arrival) { has_way(grid, sites, sources, arrival) }
+    })
     and every pixel, known in @distances {
       if known is some(distance) {
         has_way(grid, sites, sources, Arrival { pixel: u32(pixel), distance })
@@ -119,8 +125,6 @@ pub spec fn has_reached(distances: [F64?], sites: [Site], sources: [Arrival]) ->
     }
   }
 }
-
-fn is_sooner(a: Arrival, b: Arrival) -> Bool { a.distance < b.distance }
 
 // Returns each pixel's distance from the sources, or none if the dye never gets there.
 pub fn distances(grid: Grid, sites: [Site], sources: [Arrival]) -> List<F64?> {
@@ -143,7 +147,7 @@ pub fn distances(grid: Grid, sites: [Site], sources: [Arrival]) -> List<F64?> {
   // Dye does get in at every source that isn't pinched.
   claim has_reached(result, sites, sources)
 
-  var search = Search.new(sites)
+  var search = Search.new(grid, sites)
   for at, source in sources {
     invariant has_reached(search.distances, sites, sources[..at])
 
@@ -151,11 +155,13 @@ pub fn distances(grid: Grid, sites: [Site], sources: [Arrival]) -> List<F64?> {
     search.offer(sites, source.pixel, source.distance)
   }
 
-  while search.waiting.pop(is_sooner) is some(arrival) {
+  while search.waiting.take_nearest() is some(band) {
     invariant search.is_sound(grid, sites, sources)
 
-    if search.distances[arrival.pixel] == arrival.distance {
-      search.go_on(grid, sites, proof_only(sources), arrival)
+    for arrival in band {
+      if search.distances[arrival.pixel] == arrival.distance {
+        search.go_on(grid, sites, proof_only(sources), arrival)
+      }
     }
   }
 
@@ -214,7 +220,7 @@ fn Search.offer(edit self, sites: [Site], pixel: Int, distance: F64) {
   // Unlike `known <= distance`, this can't let a NaN replace a distance.
   if @distances[pixel] is some(known) and not distance < known { return }
   @distances[pixel] = distance
-  @waiting.push(Arrival { pixel: u32(pixel), distance }, is_sooner)
+  @waiting.add(Arrival { pixel: u32(pixel), distance })
 }
 
 proof fn way_starts(grid: Grid, sites: [Site], sources: [Arrival], to: Arrival) {

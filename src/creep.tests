@@ -58,5 +58,8 @@ test "the search finds the easiest way" (
 
   sources =
     starts.first_items(3).map(((pixel, distance)) => Arrival { pixel, distance: F64(distance) })
-  expect distances(small, sites, sources) == plain_distances(sites, sources)
+
+  // On the larger cloth the bands are wider than some steps, so dye arrives out of order.
+  grid = each(small, Grid { ..small, cloth: point(400, 300) })
+  expect distances(grid, sites, sources) == plain_distances(sites, sources)
 }

@@ -1,4 +1,5 @@
 // Decides from the folded, clamped bundle where the cloth is open to the vat.
+import ./atlas { Atlas }
 import ./clamp { Clamp, Face }
 import ./geometry { Line, Point, tolerance }
 import ./stack { Facet, Stack }
@@ -29,32 +30,39 @@ data Hinge { edge: Edge, back: Size, front: Size }
 pub type Bundle {
   pub readonly stack: Stack,
   pub readonly clamp: Clamp,
+  atlas: Atlas,
   edges: List<List<Edge>>,  // For each layer.
   hinges: List<Hinge>,
 }
   claim @edges.size == @stack.layers.size
+  claim @atlas.is_of(@stack)
 
 pub fn Bundle.new(take stack: Stack, take clamp: Clamp) -> Bundle {
+  atlas = Atlas.new(stack)
   edges = stack.layers.map(facet => edges_of(facet))
   var hinges = List<Hinge>()
   for layer in 0..stack.layers.size {
     for edge in edges[layer] {
-      partner = layer_beyond(stack, layer, edge) else continue
+      partner = layer_beyond(stack, atlas, layer, edge) else continue
       if partner > layer + 1 { hinges.push(Hinge { edge, back: layer, front: partner }) }
     }
   }
 
-  Bundle { stack, clamp, edges, hinges }
+  Bundle { stack, clamp, atlas, edges, hinges }
 }
+
+pub fn Bundle.layer_of(self, spot: Point) -> Size { @atlas.layer_of(@stack, spot) }
 
 // Returns the layer that the cloth turns into at an edge, or none if the cloth ends there. It looks
 // close by first, so as not to step over a sliver, but an outline may be out by `tolerance`.
-fn layer_beyond(stack: Stack, layer: Size, edge: Edge) -> Size? {
+fn layer_beyond(stack: Stack, atlas: Atlas, layer: Size, edge: Edge) -> Size? {
+  proved require atlas.is_of(stack)
+
   for step in [tolerance / 100.0, 2.0 * tolerance] {
     beyond = geometry.midpoint(edge.from, edge.to) + edge.line.normal * step
     spot = stack.layers[layer].placement.to_cloth(beyond)
     if not stack.is_on_cloth(spot) { return none }
-    partner = stack.layer_of(spot)
+    partner = atlas.layer_of(stack, spot)
     if partner != layer { return partner }
   }
 
@@ -138,12 +146,22 @@ pub fn Bundle.depth_beside(self, layer: Size, place: Point) -> Depth {
   for degrees in [57.3, 147.3, 237.3, 327.3] {  // No usual crease runs at these angles.
     angle = degrees.to_radians()
     beside = place + geometry.point(angle.cos(), angle.sin()) * clear_of_rim
-    is_there = @edges.map(edges => edges.all(edge => edge.line.offset(beside) < 0.0))
-    (behind, in_front) = (is_there[..layer], is_there[layer + 1..])
-    greatest = max(greatest, min(behind.count(there => there), in_front.count(there => there)))
+    (behind, in_front) = (@edges[..layer], @edges[layer + 1..])
+    greatest = max(greatest, min(thickness(behind, beside), thickness(in_front, beside)))
   }
 
-  min(greatest, deepest)
+  greatest
+}
+
+// Counts the layers that have a place inside their rims.
+fn thickness(layers: [List<Edge>], place: Point) -> Depth {
+  var count = 0
+  for edges in layers {
+    if count == deepest { break }
+    if edges.all(edge => edge.line.offset(place) < 0.0) { count += 1 }
+  }
+
+  count
 }
 
 // A spot of the cloth where dye gets in through an edge.
@@ -203,6 +221,14 @@ pub fn Bundle.inlets(self, layer: Size, spacing: F64) -> List<Inlet> {
 
   wrappers = @hinges.filter(hinge => hinge.back < layer < hinge.front).map(hinge => hinge.edge)
   placement = @stack.layers[layer].placement
+
+  // The nearer face is tried first, as it has fewer layers to look through.
+  (near, far) = if 2 * layer < @edges.size {
+    (Face.back, Face.front)
+  } else {
+    (Face.front, Face.back)
+  }
+
   var inlets = List<Inlet>()
   for edge in @edges[layer] {
     length = (edge.to - edge.from).length()
@@ -215,7 +241,7 @@ pub fn Bundle.inlets(self, layer: Size, spacing: F64) -> List<Inlet> {
         continue
       }
 
-      if not (@overhangs(layer, :front, edge, place) and @overhangs(layer, :back, edge, place)) {
+      if not (@overhangs(layer, near, edge, place) and @overhangs(layer, far, edge, place)) {
         spot = placement.to_cloth(place - edge.line.normal * tolerance)
         proof open_edge_found(self, layer, edge, share, spot)
         inlets.push(Inlet { spot, depth: @depth(layer, edge.inside(place)) })

@@ -48,6 +48,16 @@ pub fn Line.has_ahead(self, corners: [Point]) -> Bool {
   corners.any(corner => @offset(corner) > tolerance)
 }
 
+// Whether all of a box is ahead of the line, or else none of it, as `is_ahead` says.
+pub fn Line.has_on_side(self, box: Bounds, is_ahead: Bool) -> Bool {
+  // Not even rounding can put a place in the box on the other side.
+  claim every place: Point {
+    if result and box.has(place) { @is_ahead(place) == is_ahead }
+  }
+
+  box.corners().all(corner => @offset(corner).is_finite() and @is_ahead(corner) == is_ahead)
+}
+
 // Returns the part of a convex polygon that lies ahead of the line.
 pub fn Line.clip(self, corners: [Point]) -> List<Point> {
   var kept = List<Point>()
@@ -134,7 +144,17 @@ pub fn Bounds.around(places: [Point]) -> Bounds {
   Bounds { low, high }
 }
 
+// Returns the box around an outline, with room for that to be out by a few times `tolerance`.
+pub fn Bounds.loosely_around(outline: [Point]) -> Bounds {
+  (tight, room) = (Bounds.around(outline), point(4.0 * tolerance, 4.0 * tolerance))
+  Bounds { low: tight.low - room, high: tight.high + room }
+}
+
 pub fn Bounds.extent(self) -> Point { @high - @low }
+
+pub fn Bounds.has(self, place: Point) -> Bool {
+  @low.x <= place.x <= @high.x and @low.y <= place.y <= @high.y
+}
 
 // The corners run clockwise from the top left.
 pub fn Bounds.corners(self) -> List<Point> {

@@ -35,11 +35,14 @@ pub fn Grid.spot(self, pixel: Int) -> Point {
 }
 
 // Returns the pixel that's nearest to a spot.
-pub fn Grid.pixel(self, spot: Point) -> u32 {
-  pitch = @pitch()
-  column = (spot.x / pitch.x).floor().to_int_clamped(0, @columns - 1)
-  row = (spot.y / pitch.y).floor().to_int_clamped(0, @rows - 1)
-  u32(row * @columns + column)
+pub fn Grid.pixel(self, spot: Point) -> u32 { u32(@row(spot) * @columns + @column(spot)) }
+
+pub fn Grid.column(self, spot: Point) -> Int {
+  (spot.x / @pitch().x).floor().to_int_clamped(0, @columns - 1)
+}
+
+pub fn Grid.row(self, spot: Point) -> Int {
+  (spot.y / @pitch().y).floor().to_int_clamped(0, @rows - 1)
 }
 
 expect Grid.new(point(300, 200), 30).rows == 20

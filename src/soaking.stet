@@ -37,7 +37,7 @@ pub spec fn full_uptake(spot: Point) -> F32 {
 data Position { layer: Size, place: Point }
 
 fn locate(bundle: Bundle, spot: Point) -> Position {
-  layer = bundle.stack.layer_of(spot)
+  layer = bundle.layer_of(spot)
   Position { layer, place: bundle.stack.layers[layer].placement.to_table(spot) }
 }
 
@@ -59,7 +59,7 @@ pub spec fn is_on_open_face(bundle: Bundle, spot: Point) -> Bool {
 
 // Whether a spot is on an open face, and the blocks on one face or the other are 6 mm away or more.
 pub spec fn is_open_and_loose(bundle: Bundle, spot: Point) -> Bool {
-  place = locate(bundle, spot).place
+  place = bundle.stack.layers[bundle.stack.layer_of(spot)].placement.to_table(spot)
   is_on_open_face(bundle, spot)
     and max(bundle.clamp.gap(:front, place), bundle.clamp.gap(:back, place)) >= 6.0
 }

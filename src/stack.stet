@@ -25,6 +25,23 @@ pub fn Facet.owns(self, spot: Point) -> Bool {
   @cuts.all(cut => cut.line.is_ahead(spot) == cut.is_ahead)
 }
 
+// A box on the opened cloth, and just those of a facet's cuts that don't leave the whole box to it.
+pub type Plot { box: Bounds, cuts: List<Cut> }
+
+pub fn Plot.has(self, spot: Point) -> Bool {
+  @box.has(spot) and @cuts.all(cut => cut.line.is_ahead(spot) == cut.is_ahead)
+}
+
+// Returns a quicker test of a facet's spots, which may miss some at its rim.
+pub fn Facet.plot(self) -> Plot {
+  claim every spot: Point {
+    if result.has(spot) { @owns(spot) }
+  }
+
+  box = Bounds.loosely_around(@outline_on_cloth())
+  Plot { box, cuts: @cuts.filter(cut => not cut.line.has_on_side(box, cut.is_ahead)) }
+}
+
 pub fn Facet.outline_on_cloth(self) -> List<Point> {
   @outline.map(place => @placement.to_cloth(place))
 }
@@ -37,7 +54,7 @@ spec fn Facet.sends(self, crease: Line, spot: Point) -> Bool {
 }
 
 // Returns the part of a facet that a crease leaves where it is, and the part that it moves.
-fn Facet.split(self, crease: Line) -> (Facet?, Facet?) {
+fn Facet.split(take self, crease: Line) -> (Facet?, Facet?) {
   claim every spot: Point {
     (result.0 is some(part) and part.owns(spot)) == (@owns(spot) and not @sends(crease, spot))
   }
@@ -59,12 +76,10 @@ fn Facet.part(self, cut: Cut, take outline: List<Point>) -> Facet {
   Facet { cuts: @cuts + [cut], placement: @placement, outline }
 }
 
-fn Facet.turned(self, crease: Line) -> Facet {
-  Facet {
-    cuts: @cuts,
-    placement: @placement.mirrored(crease),
-    outline: @outline.map(place => crease.mirror(place)),
-  }
+fn Facet.turned(take self, crease: Line) -> Facet {
+  var outline = take @outline
+  for edit place in outline { place = crease.mirror(place) }
+  Facet { cuts: @cuts, placement: @placement.mirrored(crease), outline }
 }
 
 pub type Stack {
@@ -99,7 +114,7 @@ spec fn Stack.is_moved(self, crease: Line, spot: Point) -> Bool {
 }
 
 // Returns the parts that a crease leaves and those that it moves, both in their present order.
-fn Stack.split(self, crease: Line) -> (List<Facet>, List<Facet>) {
+fn Stack.split(take self, crease: Line) -> (List<Facet>, List<Facet>) {
   claim every spot: Point { owners(result.0, spot) + owners(result.1, spot) == 1 }
   claim every part in result.0 {
     every spot: Point {
@@ -115,21 +130,26 @@ fn Stack.split(self, crease: Line) -> (List<Facet>, List<Facet>) {
 
   claim @has_order_of(result.0) and @has_order_of(result.1)
 
+  spec before = self
   var staying = List<Facet>(), moving = List<Facet>()
-  for layer, facet in @layers {
+  for layer, facet in take @layers {
     invariant every spot: Point {
-      owners(staying, spot) + owners(moving, spot) == owners(@layers[..layer], spot)
+      owners(staying, spot) + owners(moving, spot) == owners(before.layers[..layer], spot)
     }
 
     invariant every part in staying {
       every spot: Point {
-        if part.owns(spot) { @layer_of(spot) < layer and not @is_moved(crease, spot) }
+        if part.owns(spot) {
+          before.layer_of(spot) < layer and not before.is_moved(crease, spot)
+        }
       }
     }
 
     invariant every part in moving {
       every spot: Point {
-        if part.owns(spot) { @layer_of(spot) < layer and @is_moved(crease, spot) }
+        if part.owns(spot) {
+          before.layer_of(spot) < layer and before.is_moved(crease, spot)
+        }
       }
     }
 
@@ -172,12 +192,25 @@ pub fn Stack.fold(edit self, fold: Fold) {
     }
   }
 
-  (staying, moving) = @split(fold.crease)
-  if staying.is_empty() or moving.is_empty() { fail Missed {} }
-  @layers = match fold.way {
-    :over => staying + moving.reversed()
-    :under => moving.reversed() + staying
+  if not @is_crossed_by(fold.crease) { fail Missed {} }
+
+  // The facets are moved and not copied, since each of a bolt's has hundreds of cuts.
+  var (staying, moving) = replace(edit self, Stack.new(@cloth)).split(fold.crease)
+  moving.reverse()
+  var (back, front) = match fold.way {
+    :over => (staying, moving)
+    :under => (moving, staying)
   }
+
+  back.append(front)
+  @layers = back
+}
+
+// Whether a crease would move some of the cloth, and leave some where it is.
+fn Stack.is_crossed_by(self, crease: Line) -> Bool {
+  @layers.any(facet => crease.has_ahead(facet.outline)) and @layers.any(facet => {
+    not crease.has_ahead(facet.outline) or crease.opposite().has_ahead(facet.outline)
+  })
 }
 
 // Makes folds that a stack like this one has taken before.

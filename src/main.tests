@@ -339,3 +339,17 @@ test "a --bleed that isn't from 0 to 20 exits with 2, names itself and saves not
     expect read_file_bytes("cloth.ppm") is none and read_file("steps.svg") is none
   })
 }
+
+test "two teeth in one outline dye the cloth as two rectangles do" with scenarios {
+  teeth = "block both polygon 10,10 30,10 30,30 70,30 70,10 90,10 90,30 10,30"
+  squares = "block both rectangle 10,10 30,30\nblock both rectangle 70,10 90,30"
+  with_tool(() => {
+    [joined, apart] = [teeth, squares].map(
+      blocks => pictures("cloth 100 60\n{blocks}\ndip 10m\n", "--size 400").0
+    ) else panic("there are two")
+    between = "P6\n400 240\n255\n".size + 3 * (120 * 400 + 200)
+    expect joined[between..between + 3] == [20, 39, 85]
+    expect joined.size == apart.size
+    expect every at, byte in joined { (Int(byte) - Int(apart[at])).abs() <= 1 }
+  })
+}

@@ -58,7 +58,13 @@ expect outcome("block top circle 0,0 3") == "2: expected front, back or both, bu
 expect outcome(each("block", "block both polygon 0,0 1,1")) == "2: {Problem.bad_block.message}"
 
 test "a block needs an area" {
-  shape = each("ring 0,0 5 5", "rectangle 0,0 0,9", "bar 1,1 1,1 5", "polygon 0,0 1,1 2,2")
+  shape = each(
+    "ring 0,0 5 5",
+    "rectangle 0,0 0,9",
+    "bar 1,1 1,1 5",
+    "polygon 0,0 1,1 2,2",
+    "polygon 10,10 50,10 50,50 50,10",
+  )
   expect outcome("block both {shape}") == "2: the block has no area"
 }
 

@@ -29,6 +29,7 @@
 13. The widest bleed takes at most twice as long as none.
 14. A bolt of 12000 by 360 mm, in 45 mm triangles or squares, takes at most eight times as long at
     `--size 12000` as it does left flat. At the usual size, it takes no longer than that flat run.
+15. A block's effect on the cloth depends only on what it covers, however its outline is written.
 
 ## Other rules
 - Cloth is fully clamped if it has a block in front of it and a block behind it. A block on one side
@@ -60,7 +61,8 @@
 - In `--facets`, layer 1 is the front, and places are the average of a facet's corners. `turn` is how
   many degrees clockwise the cloth's top now points, and `area` is in square millimeters. A layer's
   number isn't its depth where some layers cover only part of the bundle.
-- A polygon that crosses itself covers what an odd number of its loops enclose.
+- A polygon that crosses itself covers what an odd number of its loops enclose. A stretch of
+  outline that comes back within 0.001 mm of itself covers nothing, though the SVG draws it as written.
 - Existing pictures are replaced. A run is refused if any two of the recipe, the pictures and the
   `--facets` table would share a file or a pipe. They may share a device, such as /dev/null.
 - The summary goes to standard error, so `--cloth /dev/stdout` can feed a pipe.

@@ -46,7 +46,8 @@ box, as in `40,50%`. A SIDE is `left`, `right`, `top` or `bottom`.
 | `open` | Takes off the blocks and lays the cloth flat, as it began. |
 
 A SHAPE is `circle X,Y RADIUS`, `ring X,Y INNER OUTER` (two radii), `rectangle X,Y X,Y`,
-`bar X,Y X,Y WIDTH` or `polygon X,Y X,Y X,Y ...`.
+`bar X,Y X,Y WIDTH` or `polygon X,Y X,Y X,Y ...`. A polygon's outline may double back, to join two
+pieces or to reach a hole. Only what it covers is the block, and it has to cover something.
 
 ## Several dips
 
@@ -150,6 +151,7 @@ and sums that the compiler couldn't prove safe are checked at run time.
 - The geometry under those proofs: which points a crease moves, where each facet lies and which way
   up, what a block or a layer covers, how far away a block is, and which pixel is at a place.
   Folding is compared with a model that follows single points.
+- That a polygon's effect depends only on what it covers, on random outlines that double back.
 - Which folds go around which layers, and that dye does get in at every open edge. Edges are compared
   with maps made by hand, and with that model on crossed folds, triangles and random folds. Flaps
   that lie side by side have the same open edges, whichever is folded first.

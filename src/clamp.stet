@@ -1,25 +1,26 @@
 // The blocks that are pressed on the two faces of the bundle. Their places are on the table.
 import ./geometry { Line, Point }
+import ./rim
 
 pub type Face = front | back
 
 pub type Shape =
   | circle(center: Point, radius: F64)
   | ring(center: Point, inner: F64, outer: F64)
-  | polygon(corners: List<Point>)
+  | polygon(corners: List<Point>, sides: List<(Point, Point)>)  // As written, and its rim.
 
-// Returns a polygon, or none if its corners are all in line.
+// Returns a polygon, or none if it covers nothing.
 pub fn polygon(take corners: List<Point>) -> Shape? {
-  has_area = geometry.sides(corners)
-    .any(((from, to)) => { geometry.area([corners[0], from, to]) > geometry.tolerance })
-
-  if has_area { :polygon(corners) } else { none }
+  sides = rim.around(corners)
+  has_area = sides.any(((from, to)) => geometry.area([sides[0].0, from, to]) > geometry.tolerance)
+  if has_area { :polygon(corners, sides) } else { none }
 }
 
 // Returns a stick with square ends, or none if they're at the same place.
 pub fn bar(from: Point, to: Point, width: F64) -> Shape? {
   aside = (try Line.through(from, to)).normal * (width / 2.0)
-  :polygon([from + aside, to + aside, to - aside, from - aside])
+  corners: List<Point> = [from + aside, to + aside, to - aside, from - aside]
+  :polygon(corners, geometry.sides(corners))
 }
 
 // Returns how far a place is from the shape. Inside it, that's negative.
@@ -30,15 +31,14 @@ fn Shape.gap(self, place: Point) -> F64 {
       distance = (place - center).length()
       max(distance - outer, inner - distance)
     }
-    :polygon(corners) => polygon_gap(corners, place)
+    :polygon(_, sides) => polygon_gap(sides, place)
   }
 }
 
 // A place is inside if a ray from it crosses an odd number of sides.
-fn polygon_gap(corners: [Point], place: Point) -> F64 {
+fn polygon_gap(sides: [(Point, Point)], place: Point) -> F64 {
   var nearest = F64.infinity(), is_inside = false
-  for at, from in corners {
-    to = corners[(at + 1) % corners.size]
+  for (from, to) in sides {
     nearest = min(nearest, geometry.distance_to_segment(place, from, to))
     if (from.y > place.y) != (to.y > place.y) {
       crossing = from.x + (to.x - from.x) * (place.y - from.y) / (to.y - from.y)

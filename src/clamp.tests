@@ -1,7 +1,8 @@
 import math { tau }
 import ./geometry { point }
 
-const notched = Shape.polygon([point(0, 0), point(10, 0), point(10, 10), point(5, 4), point(0, 10)])
+const notched = polygon([point(0, 0), point(10, 0), point(10, 10), point(5, 4), point(0, 10)])
+  else panic("it has an area")
 
 expect Shape.circle(point(1, 1), 2).gap(point(4, 5)) == 3.0
 expect Shape.ring(point(0, 0), 4, 6).gap(point(0, 0)) == 4.0

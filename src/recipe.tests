@@ -48,7 +48,8 @@ test "blocks are measured on the folded bundle, and go on the faces that they na
     block both rectangle 10,10 0,0
     dip 1m
     """)
-  square = Shape.polygon([point(200, 0), point(210, 0), point(210, 10), point(200, 10)])
+  square = clamp.polygon([point(200, 0), point(210, 0), point(210, 10), point(200, 10)])
+    else panic("it has an area")
   expect recipe.baths()[0].clamp.front == [:circle(point(300, 100), 20), square]
   expect recipe.baths()[0].clamp.back == [:ring(point(200, 0), 5, 8), square]
 }

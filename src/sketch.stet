@@ -78,7 +78,7 @@ pub fn View.block(self, shape: Shape) -> Html {
   outline = match shape {
     :circle(center, radius) => @disc(center, radius)
     :ring(center, inner, outer) => @disc(center, outer) + @disc(center, inner)
-    :polygon(corners) => @outline(corners)
+    :polygon(corners, _) => @outline(corners)
   }
 
   "<path class='block' d='{outline}'/>\n"

@@ -117,7 +117,7 @@ test "blocks that cover the bundle keep all dye out, and without them it gets ev
 ) {
   (stack, _) = samples.folded(moves)
   grid = Grid.new(stack.cloth, 12)
-  board = clamp.Shape.polygon(stack.bounds().corners())
+  board = clamp.polygon(stack.bounds().corners()) else panic("it has an area")
   clamped = Bundle.new(stack, clamp.Clamp { front: [board], back: [board] })
   expect patches(clamped, grid).all(patch => patch.distance is none)
   expect patches(Bundle.new(stack, clamp.Clamp {}), grid).all(patch => patch.distance is not none)

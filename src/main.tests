@@ -96,7 +96,7 @@ test "the steps are saved as an SVG, but never over the cloth" with scenarios {
 
     expect run_command("quarters --size 8 --cloth out --steps ./out")
       == CommandResult { exit_code: 2, stderr: "indigo: the steps would be saved over the cloth\n" }
-    expect saved("out").starts_with("P6")
+    expect read_file_bytes("out") is none
   })
 }
 
@@ -351,5 +351,17 @@ test "two teeth in one outline dye the cloth as two rectangles do" with scenario
     expect joined[between..between + 3] == [20, 39, 85]
     expect joined.size == apart.size
     expect every at, byte in joined { (Int(byte) - Int(apart[at])).abs() <= 1 }
+  })
+}
+
+test "a run that can't save its steps leaves the earlier cloth" with scenarios {
+  with_tool(() => {
+    command = "- --size 20 --facets --cloth quarters --steps missing/steps.svg"
+    expect run_command(command, input: "cloth 100 100\ndip 1m\n") == CommandResult {
+      exit_code: 2,
+      stderr: "indigo: \"missing/steps.svg\": no such file or folder\n",
+    }
+
+    expect read_file("quarters") == quarters
   })
 }

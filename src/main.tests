@@ -1,4 +1,5 @@
 // These tests run the real main on a simulated machine.
+import file_details
 import server/scenarios { CommandResult, read_file, read_file_bytes, run_command }
 
 const quarters = "cloth 200 100\nfold over left\nfold under top\ndip 10m\n"
@@ -363,5 +364,27 @@ test "a run that can't save its steps leaves the earlier cloth" with scenarios {
     }
 
     expect read_file("quarters") == quarters
+  })
+}
+
+// A script can't try this where it runs as root.
+test "a run that may not write one picture saves neither" with scenarios {
+  locked = each("locked", "shelf/new")
+  other = each("quarters", "new")
+  options = each("--cloth {locked} --steps {other}", "--cloth {other} --steps {locked}")
+  with_tool(() => {
+    scenarios.write_file("locked", "earlier")
+    scenarios.write_file("shelf/other", "earlier")
+    scenarios.main_host().edit_disk(disk => {
+      with Fs, Disk, FileInfo, FileControl = edit disk {
+        file_details.chmod("locked", 0o444)
+        file_details.chmod("shelf", 0o555)
+      }
+    })
+
+    result = run_command("- --size 8 --facets {options}", input: quarters)
+    expect result.exit_code == 2 and result.stdout == "" and result.stderr.contains(locked)
+    expect read_file("quarters") == quarters and read_file("locked") == "earlier"
+    expect read_file_bytes("new") is none and read_file_bytes("shelf/new") is none
   })
 }

@@ -30,6 +30,7 @@
 14. A bolt of 12000 by 360 mm, in 45 mm triangles or squares, takes at most eight times as long at
     `--size 12000` as it does left flat. At the usual size, it takes no longer than that flat run.
 15. A block's effect on the cloth depends only on what it covers, however its outline is written.
+16. A refused run leaves all my files as they were.
 
 ## Other rules
 - Cloth is fully clamped if it has a block in front of it and a block behind it. A block on one side
@@ -44,7 +45,8 @@
   a bleed may take in more of them one way than the other.
 - A block that's too thin for the picture gets no warning.
 - A fold while a block is on is a mistake. After a dip, its message mentions `unclamp`.
-- A mistake in the recipe is reported before a `--dip` or an `--after` that doesn't fit its dips.
+- A mistake in the recipe is reported before a `--dip` or an `--after` that doesn't fit its dips,
+  and before an output that can't be written.
 - With two or more dips, the SVG has a panel for each line of folds, `unclamp` and `open`. Each dip
   has two for the blocks that are on and one of its own, or only its own if it's straight after a dip.
 - A crease that doesn't cross the bundle is a mistake. A block that misses it isn't.

@@ -18,6 +18,11 @@ each dip of the whole recipe. `--after N` gives what the recipe would if it ende
 `-` is read from standard input. It exits with 1 for a mistake anywhere in the recipe, and with 2 for
 a wrong option or a file that it can't use.
 
+A run is refused if an output's folder is missing, an output is a folder or unwritable, or two outputs
+would share a file. A refused run prints nothing on standard output, changes no file and leaves no new
+one. But a failure partway through writing, such as a full disk, may still leave one picture saved, or
+both if it's the `--facets` table that fails.
+
 ## Recipes
 
     cloth 600 600            # width and height, in millimeters
@@ -172,6 +177,7 @@ and sums that the compiler couldn't prove safe are checked at run time.
 - Which folds and blocks each dip has, after `unclamp`, `open` or neither.
 - Reading recipes, pleats and triangles, the command line, that the picture is of the recipe and the
   options that were given, and writing the files, each to a place of its own.
+- That a refused run leaves every file as it was.
 - That a 12 m bolt in thousands of facets takes at most eight times the processor time of a flat one
   at `--size 12000`, and at the usual size no more than that flat one.
 

@@ -1,11 +1,13 @@
 // The command: it reads a recipe, saves its pictures, and says what it made.
 import cli
+import file_details
 import io
 import system
 import time
 import ./bleeding { Bleed, Spread }
 import ./diagram
 import ./grid { Grid, Span }
+import ./outputs
 import ./picture
 import ./recipe { Mistake, Recipe }
 import ./report
@@ -110,13 +112,22 @@ fn run(options: Options) {
 
   var plan = read_recipe(options.recipe.path())
   adjust(edit plan, options)
+  outputs.check(cloth_path)
+  outputs.check(steps_path)
+  if options.facets { outputs.check_stdout() }
+
   baths = plan.baths()
   pixels = Grid.new(plan.cloth, options.size)
   ppm = picture.ppm(baths, pixels, Spread.new(options.bleed, pixels))
 
-  // Two new files can only be compared once one of them exists.
+  // Two new files can only be compared once one of them exists, since a disk may ignore case.
+  is_new = io.stat(cloth_path) is none
   save_cloth(cloth_path, ppm)
-  keep_apart(options, cloth_path, steps_path)
+  keep_apart(options, cloth_path, steps_path) catch Clash(clash) {
+    if is_new { io.remove(file_details.resolve_link(cloth_path)) }
+    fail clash
+  }
+
   io.save_or_print(steps_path, add => diagram.write(plan, add))
 
   // The summary stays off standard output, where a picture may have gone.

@@ -388,3 +388,28 @@ test "a run that may not write one picture saves neither" with scenarios {
     expect read_file_bytes("new") is none and read_file_bytes("shelf/new") is none
   })
 }
+
+test "triangles fold a strip whose first or last corner is already folded" with scenarios {
+  first = "cloth 300 100\nfold over 0,100 across 0,0 100,100\ntriangles 45 from left\ndip 2m\n"
+  last = "cloth 200 100\nfold under 200,100 across 100,100 200,0\ntriangles 45 from left\ndip 2m\n"
+  with_tool(() => {
+    expect run_command("- --size 300 --facets", input: first).stdout == """
+      layer  on cloth    in bundle  face  turn  area
+          1  266.7,33.3  66.7,33.3  up       0  5000
+          2  233.3,66.7  66.7,33.3  down   270  5000
+          3  166.7,66.7  66.7,33.3  up     270  5000
+          4  133.3,33.3  66.7,33.3  down     0  5000
+          5  33.3,66.7   66.7,33.3  down   270  5000
+          6  66.7,33.3   66.7,33.3  up       0  5000
+
+      """
+    expect run_command("- --size 200 --facets", input: last).stdout == """
+      layer  on cloth    in bundle  face  turn  area
+          1  133.3,33.3  33.3,33.3  up       0  5000
+          2  166.7,66.7  33.3,33.3  down    90  5000
+          3  66.7,33.3   33.3,33.3  down     0  5000
+          4  33.3,66.7   33.3,33.3  up      90  5000
+
+      """
+  })
+}

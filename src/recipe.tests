@@ -29,6 +29,11 @@ expect outcome("pleat 201 from top") == "2: these folds would be less than 1 mm 
 expect outcome("pleat 3") == "2: {Problem.bad_pleat.message}"
 expect outcome("triangles 50 from top") == "2: {Problem.bad_triangles.message}"
 expect outcome("fold over 0,0 onto -10,0") == "2: the crease doesn't cross the bundle"
+
+expect read(
+  "cloth 100 100\nfold over 0,100 across 0,0 100,100\ntriangles 45 from left\ndip 2m"
+) fails Mistake { line: 3, message: "the crease doesn't cross the bundle" }
+
 expect outcome("\nfold over 5,5 onto 5,5") == "3: the two places are the same"
 expect outcome("fold over 5,5 across 0,0 9,9") == "2: {Problem.no_side.message}"
 expect outcome("fold up left") == "2: expected over or under, but found \"up\""

@@ -1,4 +1,5 @@
 import ./geometry { point }
+import ./samples { Move }
 
 // Folds a cloth of 400 by 200 mm, and says what that makes.
 fn outcome(lines: Str) -> Text {
@@ -43,6 +44,34 @@ expect outcome("iron") == "2: {Problem.unknown.message}"
 expect read("# Nothing yet.") fails Mistake { line: none, .. }
 expect read("fold over left") fails Mistake { line: 1, .. }
 expect read("\u{feff}cloth 3 4\ndip 1m").cloth == point(3, 4)
+
+test "on any bundle, triangles make just the creases that cross it, over and under by turns" (
+  moves: List<Move>,
+  side: Side,
+) {
+  (angle, triangle) = each(("45", Triangle.right_angled), ("60", Triangle.equilateral))
+  var draft = Draft { stack: samples.folded(moves.first_items(2)).0 }
+  if each(false, true) { draft.follow(["pleat", "3", "from", "top"]) }
+
+  var stack = copy draft.stack, wanted = List<Fold>()
+  for crease in creases.triangles(stack.bounds(), side, triangle).map(fold => fold.crease) {
+    offsets = stack.layers.flat_map(facet => facet.outline).map(corner => crease.offset(corner))
+    if offsets.any(offset => offset > 0.001) and offsets.any(offset => offset < -0.001) {
+      fold = Fold { crease, way: [Way.over, :under][wanted.size % 2] }
+      stack.fold(fold)
+      wanted.push(fold)
+    }
+  }
+
+  words: List<Str> = ["triangles", angle, "from", side.name]
+  if wanted.is_empty() {
+    expect draft.follow(words) fails Missed {}
+  } else {
+    draft.follow(words)
+    expect draft.steps.last() is some(:fold(_, drawn)) and drawn == wanted
+    expect draft.folds.last_items(wanted.size) == wanted and draft.stack == stack
+  }
+}
 
 test "blocks are measured on the folded bundle, and go on the faces that they name" {
   recipe = read("""

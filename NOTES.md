@@ -49,7 +49,8 @@
   and before an output that can't be written.
 - With two or more dips, the SVG has a panel for each line of folds, `unclamp` and `open`. Each dip
   has two for the blocks that are on and one of its own, or only its own if it's straight after a dip.
-- A crease that doesn't cross the bundle is a mistake. A block that misses it isn't.
+- A line of folds is a mistake if none of its creases crosses the bundle. A block that misses it isn't.
+  Each crease of `triangles` is judged on the bundle as the creases before it have left it.
 - An edge is closed if it's pinched, tucked inside another fold, or buried between layers or blocks
   that reach more than 0.25 mm past it. Flaps that meet edge to edge don't close each other.
 - Cloth that's near a block on each face takes less dye, over a margin that's wider on inner layers.

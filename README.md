@@ -44,7 +44,7 @@ box, as in `40,50%`. A SIDE is `left`, `right`, `top` or `bottom`.
 | `fold over X,Y onto X,Y` | Brings the first place onto the second. |
 | `fold over X,Y across X,Y X,Y` | Creases through the last two places, and moves the part that has the first. |
 | `pleat COUNT from SIDE` | Makes an accordion of equal pleats. |
-| `triangles 45 from SIDE` | Folds a strip back and forth into right triangles, or with `60` equilateral ones. |
+| `triangles 45 from SIDE` | Folds a strip back and forth into right triangles, or with `60` equilateral ones. Creases that miss a slanted end are left out, and the first that's made goes over. |
 | `block front SHAPE` | Presses a block on the `front`, the `back` or `both`. All are placed as seen from the front. |
 | `dip TIME` | Dips for a time such as `90s`, `10m` or `1h30m`. |
 | `unclamp` | Takes off all the blocks, and leaves the folds. |

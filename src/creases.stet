@@ -1,6 +1,6 @@
 // The folds that a dyer can ask for by name.
 import ./geometry { Bounds, Line, Point, point }
-import ./stack { Fold }
+import ./stack { Fold, Missed, Stack, Way }
 
 // Cloth can't be pleated any finer than this many millimeters.
 const narrowest = 1.0
@@ -33,18 +33,18 @@ pub fn through(a: Point, b: Point, moved: Point) -> Line? {
   [line, line.opposite()].first_where(crease => crease.has_ahead([moved]))
 }
 
-// Returns the folds that make `count` equal pleats, starting from one side.
-pub fn pleats(bundle: Bounds, side: Side, count: Int) -> List<Fold> {
+// Returns the creases that make `count` equal pleats, starting from one side.
+pub fn pleats(bundle: Bounds, side: Side, count: Int) -> List<Line> {
   require count >= 2
 
   if span(bundle, side.outward()) / F64(count) < narrowest { fail TooNarrow {} }
-  accordion(List.filled_by(count - 1, at => along_side(bundle, side, F64(at + 1) / F64(count))))
+  List.filled_by(count - 1, at => along_side(bundle, side, F64(at + 1) / F64(count)))
 }
 
 pub type Triangle = right_angled | equilateral
 
-// Returns the folds that take a strip back and forth into triangles, starting from one end.
-pub fn triangles(bundle: Bounds, side: Side, triangle: Triangle) -> List<Fold> {
+// Returns the creases that take a strip back and forth into triangles, starting from one end.
+pub fn triangles(bundle: Bounds, side: Side, triangle: Triangle) -> List<Line> {
   back = side.outward()
   across = point(back.y.abs(), back.x.abs())
   (length, width) = (span(bundle, back), span(bundle, across))
@@ -71,13 +71,20 @@ pub fn triangles(bundle: Bounds, side: Side, triangle: Triangle) -> List<Fold> {
     left -= stride
   }
 
-  accordion(lines)
+  lines
 }
 
-// Folding over and under by turns keeps the layers in the order that they have along the cloth.
-fn accordion(lines: [Line]) -> List<Fold> {
-  List.filled_by(lines.size, at => Fold {
-    crease: lines[at],
-    way: if at % 2 == 0 { :over } else { :under },
-  })
+// Folds along those lines that cross the bundle when their turn comes, and returns the folds. Going
+// over and under by turns keeps the layers in the order that they have along the cloth.
+pub fn accordion(edit stack: Stack, lines: [Line], first: Way = :over) -> List<Fold> {
+  var folds = List<Fold>(), way = first
+  for crease in lines {
+    fold = Fold { crease, way }
+    stack.fold(fold) catch Missed(_) { continue }
+    folds.push(fold)
+    way = if way == :over { :under } else { :over }
+  }
+
+  if folds.is_empty() { fail Missed {} }
+  folds
 }

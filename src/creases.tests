@@ -1,5 +1,3 @@
-import ./stack { Stack }
-
 type Count = Int where 2 <= it <= 9
 
 // A strip that's 30 mm wide, and runs away from `side`.
@@ -16,7 +14,8 @@ fn expect_accordion(stack: Stack, side: Side) {
 
 test "pleats are equal, and lie in order" (side: Side, count: Count) {
   var stack = strip(side, 100)
-  for fold in pleats(stack.bounds(), side, count) { stack.fold(fold) }
+  lines = pleats(stack.bounds(), side, count)
+  expect accordion(edit stack, lines).size == lines.size
   expect stack.layers.size == count
   expect (span(stack.bounds(), side.outward()) - 100.0 / F64(count)).abs() < 1e-6
   expect_accordion(stack, side)
@@ -24,7 +23,8 @@ test "pleats are equal, and lie in order" (side: Side, count: Count) {
 
 test "a strip of any length folds into one triangle" (side: Side, triangle: Triangle, extra: u8) {
   var stack = strip(side, 60.0 + F64(extra))
-  for fold in triangles(stack.bounds(), side, triangle) { stack.fold(fold) }
+  lines = triangles(stack.bounds(), side, triangle)
+  expect accordion(edit stack, lines).size == lines.size
   expect_accordion(stack, side)
 
   largest = stack.layers.max_by(facet => geometry.area(facet.outline)) else panic("it has layers")

@@ -96,7 +96,10 @@ fn Draft.follow(edit self, words: [Str]) {
   bundle = @stack.bounds()
   match words[0] {
     "cloth" => fail Problem.second_cloth
-    "fold" => @add_folds(words, [read_fold(words[1..], bundle)])
+    "fold" => {
+      fold = read_fold(words[1..], bundle)
+      @add_folds(words, [fold.crease], fold.way)
+    }
     "pleat" => @add_folds(words, read_pleats(words[1..], bundle))
     "triangles" => @add_folds(words, read_triangles(words[1..], bundle))
     "block" => @add_block(words[1..], bundle)
@@ -115,7 +118,7 @@ fn Draft.follow(edit self, words: [Str]) {
   }
 }
 
-fn Draft.add_folds(edit self, words: [Str], take folds: List<Fold>) {
+fn Draft.add_folds(edit self, words: [Str], lines: [Line], first: Way = :over) {
   if not (@clamp.front.is_empty() and @clamp.back.is_empty()) {
     fail if @steps.any(step => step is :dip(_)) {
       Problem.still_clamped
@@ -124,7 +127,7 @@ fn Draft.add_folds(edit self, words: [Str], take folds: List<Fold>) {
     }
   }
 
-  for fold in folds { @stack.fold(fold) }
+  folds = creases.accordion(edit @stack, lines, first)
   @folds.extend(folds)
   @steps.push(:fold(words.join(" "), folds))
 }
@@ -150,7 +153,7 @@ fn read_crease(words: [Str], bundle: Bounds) -> Line {
   }
 }
 
-fn read_pleats(words: [Str], bundle: Bounds) -> List<Fold> {
+fn read_pleats(words: [Str], bundle: Bounds) -> List<Line> {
   [word, "from", side] = words else fail Problem.bad_pleat
   if word.to_int() is some(count) and count >= 2 {
     return creases.pleats(bundle, read_side(side), count)
@@ -159,7 +162,7 @@ fn read_pleats(words: [Str], bundle: Bounds) -> List<Fold> {
   fail BadWord { word, expected: "a count of 2 or more" }
 }
 
-fn read_triangles(words: [Str], bundle: Bounds) -> List<Fold> {
+fn read_triangles(words: [Str], bundle: Bounds) -> List<Line> {
   match words {
     ["45", "from", side] => creases.triangles(bundle, read_side(side), Triangle.right_angled)
     ["60", "from", side] => creases.triangles(bundle, read_side(side), Triangle.equilateral)

@@ -54,7 +54,7 @@ test "on any bundle, triangles make just the creases that cross it, over and und
   if each(false, true) { draft.follow(["pleat", "3", "from", "top"]) }
 
   var stack = copy draft.stack, wanted = List<Fold>()
-  for crease in creases.triangles(stack.bounds(), side, triangle).map(fold => fold.crease) {
+  for crease in creases.triangles(stack.bounds(), side, triangle) {
     offsets = stack.layers.flat_map(facet => facet.outline).map(corner => crease.offset(corner))
     if offsets.any(offset => offset > 0.001) and offsets.any(offset => offset < -0.001) {
       fold = Fold { crease, way: [Way.over, :under][wanted.size % 2] }

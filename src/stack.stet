@@ -9,7 +9,7 @@ pub type Way = over | under
 pub data Fold { crease: Line, way: Way }
 
 // The crease has the whole bundle on one side of it.
-pub type Missed {}
+pub data Missed {}
 
 // A crease on the opened cloth, and the side of it that a facet is on. The two sides of a crease
 // keep the same line, so that they can't disagree about a spot through rounding.

@@ -171,6 +171,20 @@ fn arc_middle(from: Point, to: Point, radius: F64, is_large: Bool, is_clockwise:
   (from + to) * 0.5 + left * if is_clockwise { bulge } else { -bulge }
 }
 
+fn drawn_bundle(drawing: Str) -> Bounds {
+  Bounds.around(attributes(drawing, "facet", "d").flat_map(path => loops(path)[0]))
+}
+
+test "a bolt's pleats and triangles are shown on one end, enlarged" {
+  text = svg(recipe.read("cloth 12000 360\npleat 4 from top\ntriangles 60 from left\ndip 2m"))
+  (title, note, count) =
+    each(("1. pleat", "12000 x 360 mm, 1 facet", 3), ("2. triangles", "12000 x 90 mm, 4 facets", 7))
+  drawing = panel(text, title)
+  expect drawn_bundle(drawing).extent() == point(232, 58)
+  expect drawing.contains(">{note}<") and drawing.contains(">only the left end is shown<")
+  expect drawing.count("class='crease") == count and text.count(" end is shown") == 2
+}
+
 // This leaves 100 by 50 mm, away from the cloth's own corner.
 const quartered = "fold over left\nfold over top\n"
 
@@ -178,7 +192,7 @@ const quartered = "fold over left\nfold over top\n"
 // them. It returns the loops of each, in millimeters from the bundle's top left corner.
 fn measured_blocks(blocks: Str, face: Str) -> List<List<List<Point>>> {
   drawing = panel(sheet(quartered + blocks), "blocks on the {face}")
-  bundle = Bounds.around(attributes(drawing, "facet", "d").flat_map(path => loops(path)[0]))
+  bundle = drawn_bundle(drawing)
   expect bundle == Bounds { low: point(24, 82), high: point(256, 198) }
   attributes(drawing, "block", "d").map(path => {
     loops(path).map(points => points.map(at => (at - bundle.low) * (100.0 / bundle.extent().x)))

@@ -185,6 +185,84 @@ test "a bolt's pleats and triangles are shown on one end, enlarged" {
   expect drawing.count("class='crease") == count and text.count(" end is shown") == 2
 }
 
+// Returns the points of each crease or arrow.
+fn strokes(drawing: Str, class: Str) -> List<List<Point>> {
+  attributes(drawing, class, "d").map(path => loops(path.replace("Q", " "))[0])
+}
+
+type Pleats = Int where 2 <= it <= 30
+type Pattern = pleats(Pleats) | right_angled | equilateral
+
+test "any long strip shows four widths of one end, with the creases there and an arrow" (
+  extra: u8,
+  is_upright: Bool,
+  pattern: Pattern,
+  side: Side,
+) {
+  length = 301.0 + 13.0 * F64(extra)
+  (cloth, window) = if is_upright {
+    (point(30, length), point(30, 120))
+  } else {
+    (point(length, 30), point(120, 30))
+  }
+
+  line = match pattern {
+    :pleats(count) => "pleat {count}"
+    :right_angled => "triangles 45"
+    :equilateral => "triangles 60"
+  }
+
+  (end, corner) = match (side, is_upright) {
+    (:right, false) | (:bottom, true) => (side, cloth - window)
+    (_, false) => (Side.left, point(0, 0))
+    (_, true) => (Side.top, point(0, 0))
+  }
+
+  plan = recipe.read("cloth {cloth.x} {cloth.y}\n{line} from {side.name}\ndip 1m")
+  drawing = panel(svg(plan), "1. {line}")
+  expect drawing.contains(">{cloth.x} x {cloth.y} mm, 1 facet<")
+  expect drawing.contains(">only the {end.name} end is shown<")
+
+  (drawn, scale) = (drawn_bundle(drawing), 232.0 / 120.0)
+  expect (drawn.extent() - window * scale).length() < 0.2
+
+  folds = plan.baths()[0].folds
+  shown = Bounds { low: corner, high: corner + window }.corners()
+  crossing =
+    folds.filter(fold => fold.crease.has_ahead(shown) and fold.crease.opposite().has_ahead(shown))
+  expect attributes(drawing, "crease", "class") == crossing.map(fold => "crease {fold.way.name}")
+  for at, tips in strokes(drawing, "crease") {
+    for tip in tips {
+      place = corner + (tip - drawn.low) * (1.0 / scale)
+      expect crossing[at].crease.offset(place).abs() < 0.1
+      expect geometry.sides(shown)
+        .any(((from, to)) => geometry.distance_to_segment(place, from, to) < 0.1)
+    }
+  }
+
+  // The arrow goes the way of the first flap, and is in the frame even if that lands out of sight.
+  [[tail, bend, head]] = strokes(drawing, "arrow over") else panic("there's one arrow")
+  expect [tail, bend, head].all(at => Bounds { low: point(0, 0), high: point(280, 280) }.has(at))
+  expect (tail - head).dot(folds[0].crease.normal) > 0.99 * (tail - head).length()
+}
+
+test "a strip that's just ten widths long is shown whole, and so is any for a single fold" {
+  lines = each(
+    "cloth 300 30\npleat 3 from top",
+    "cloth 100 70\npleat 7 from top\ntriangles 60 from left",
+    "cloth 3000 30\nfold over top\nfold over left",
+  )
+  expect not svg(recipe.read("{lines}\ndip 1m")).contains("is shown")
+}
+
+test "a tapered end has an arrow, even if the first pleat doesn't reach it" {
+  text =
+    svg(recipe.read("cloth 3000 30\nfold over 0,0 across 0,15 1000,0\npleat 4 from top\ndip 1m"))
+  drawing = panel(text, "2. pleat")
+  expect drawn_bundle(drawing).extent().y < 40.0
+  expect strokes(drawing, "crease").size == 2 and strokes(drawing, "arrow over").size == 1
+}
+
 // This leaves 100 by 50 mm, away from the cloth's own corner.
 const quartered = "fold over left\nfold over top\n"
 

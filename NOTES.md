@@ -49,6 +49,8 @@
   and before an output that can't be written.
 - With two or more dips, the SVG has a panel for each line of folds, `unclamp` and `open`. Each dip
   has two for the blocks that are on and one of its own, or only its own if it's straight after a dip.
+- A panel that shows one end of a strip has no crease if the pleats are wider than that end. Its arrow
+  stops where the drawing does, if the flap lands farther on.
 - A line of folds is a mistake if none of its creases crosses the bundle. A block that misses it isn't.
   Each crease of `triangles` is judged on the bundle as the creases before it have left it.
 - An edge is closed if it's pinched, tucked inside another fold, or buried between layers or blocks

@@ -54,6 +54,15 @@ A SHAPE is `circle X,Y RADIUS`, `ring X,Y INNER OUTER` (two radii), `rectangle X
 `bar X,Y X,Y WIDTH` or `polygon X,Y X,Y X,Y ...`. A polygon's outline may double back, to join two
 pieces or to reach a hole. Only what it covers is the block, and it has to cover something.
 
+## The folding steps
+
+The SVG has a panel for each line of folds. If the bundle is more than ten times as long as it's wide,
+the panel of a `pleat` or `triangles` line shows just one end, four widths long, and says so. That's
+the end that the line names, or the left or top end if it names a long side.
+
+The SVG's opened cloth is tinted only by how deep each facet lay. Its tints ignore the blocks, so go by
+the PPM for the pattern.
+
 ## Several dips
 
 After a dip the folds and blocks stay as they are, and new blocks join those that are on. To fold

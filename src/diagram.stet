@@ -2,8 +2,9 @@
 import markup
 import time
 import ./clamp { Clamp, Shape }
+import ./creases { Side }
 import ./exposure { Bundle }
-import ./geometry { Bounds, Point, point }
+import ./geometry { Bounds, Line, Point, point }
 import ./measures { size_text }
 import ./recipe { Recipe, Step }
 import ./sketch { View }
@@ -54,7 +55,7 @@ fn opening(plan: Recipe) -> Text {
 
 fn panel_count(steps: [Step], at: Size) -> Size {
   match steps[at] {
-    :fold(_, _) | :unclamp | :open => 1
+    :fold(_, _, _) | :unclamp | :open => 1
     :block => 0
     :dip(_) => if follows_dip(steps, at) { 1 } else { 3 }
   }
@@ -65,8 +66,8 @@ fn panels_of(plan: Recipe, at: Size, edit stack: Stack) -> List<Panel> {
   claim result.size == panel_count(plan.steps, at)
 
   match plan.steps[at] {
-    :fold(words, folds) => {
-      panel = folding_panel(words, folds, stack)
+    :fold(words, folds, from) => {
+      panel = folding_panel(words, folds, from, stack)
       stack.refold(folds)
       [panel]
     }
@@ -120,22 +121,67 @@ fn describe(stack: Stack) -> Text {
   "{size_text(stack.bounds().extent())}, {stack.layers.size.with_noun("facet", "facets")}"
 }
 
-// Shows all of a step's creases, and which way its first flap goes.
-fn folding_panel(title: Str, folds: [Fold], stack: Stack) -> Panel {
-  (first, layers) = (folds[0], stack.layers[..])
-  flap = layers
-    .filter(facet => first.crease.has_ahead(facet.outline))
-    .map(facet => first.crease.clip(facet.outline))
-  grip = geometry.middle(flap.flat_map(part => part))
-  view = View.new(Bounds.around(stack.bounds().corners() + [first.crease.mirror(grip)]))
-
-  facets: List<Html> = layers.map(facet => view.facet(facet))
-  creases: List<Html> = folds.map(fold => view.crease(fold, layers))
-  Panel {
-    title,
-    note: describe(stack),
-    drawing: "{facets}{view.flap(flap)}{creases}{view.arrow(grip, first)}",
+// Shows a step's creases, and which way its first flap goes.
+fn folding_panel(title: Str, folds: [Fold], from: Side?, stack: Stack) -> Panel {
+  drawing = if from is some(named) and End.of(stack.bounds(), named) is some(end) {
+    end_drawing(folds, stack, end)
+  } else {
+    whole_drawing(folds, stack)
   }
+
+  Panel { title, note: describe(stack), drawing }
+}
+
+fn whole_drawing(folds: [Fold], stack: Stack) -> Html {
+  (first, outlines) = (folds[0], stack.layers.map(facet => facet.outline))
+  flap = parts_ahead(first.crease, outlines)
+  grip = geometry.middle(flap.flat_map(part => part))
+  landing = first.crease.mirror(grip)
+  view = View.new(Bounds.around(stack.bounds().corners() + [landing]))
+
+  facets: List<Html> = stack.layers.map(facet => view.facet(facet))
+  lines: List<Html> = folds.map(fold => view.crease(fold, outlines))
+  "{facets}{view.flap(flap)}{lines}{view.arrow(grip, landing, first.way)}"
+}
+
+fn parts_ahead(line: Line, outlines: [List<Point>]) -> List<List<Point>> {
+  outlines.filter(outline => line.has_ahead(outline)).map(outline => line.clip(outline))
+}
+
+// The last four widths of a long strip, which lie ahead of `cut`.
+data End { side: Side, cut: Line }
+
+// Returns the end to show for folds from one side, or none if the whole bundle can be read.
+fn End.of(bundle: Bounds, named: Side) -> End? {
+  extent = bundle.extent()
+  (length, width) = (max(extent.x, extent.y), min(extent.x, extent.y))
+  if length <= 10.0 * width + geometry.tolerance { return none }
+
+  ends = if extent.x > extent.y { [Side.left, :right] } else { [Side.top, :bottom] }
+  side = if ends.has(named) { named } else { ends[0] }
+  End { side, cut: creases.along_side(bundle, side, 4.0 * width / length) }
+}
+
+fn end_drawing(folds: [Fold], stack: Stack, end: End) -> Html {
+  (first, window) = (folds[0], end.cut.clip(stack.bounds().corners()))
+  layers = stack.layers.filter(facet => end.cut.has_ahead(facet.outline))
+  outlines = layers.map(facet => end.cut.clip(facet.outline))
+  flap = parts_ahead(first.crease, outlines)
+
+  // A tapered end may have none of the flap, and a wide pleat may land beyond the cut.
+  grip = geometry.middle(
+    if flap.is_empty() { first.crease.clip(window) } else { flap.flat_map(part => part) }
+  )
+  target = first.crease.mirror(grip)
+  landing = target - end.cut.normal * min(end.cut.offset(target), 0.0)
+  view = View.new(Bounds.around(window + [landing]))
+
+  facets: List<Html> = List.filled_by(layers.size, at => view.facet_part(layers[at], outlines[at]))
+  lines: List<Html> = folds
+    .filter(fold => fold.crease.opposite().has_ahead(window))
+    .map(fold => view.crease(fold, outlines))
+  caption = sketch.caption("only the {end.side.name} end is shown")
+  "{facets}{view.flap(flap)}{lines}{view.arrow(grip, landing, first.way)}{caption}"
 }
 
 fn blocks_panel(title: Str, stack: Stack, layers: [Facet], shapes: [Shape]) -> Panel {

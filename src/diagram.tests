@@ -1,5 +1,4 @@
 import ./bath { Bath }
-import ./creases { Side }
 import ./model
 import ./samples { Move }
 import ./stack { Fold, Way }
@@ -390,7 +389,7 @@ test "a thick bundle pales all the way to where its layers stop being counted" {
 
 // Returns a recipe that makes these folds, and dips.
 fn dipped(cloth: Point, folds: [Fold]) -> Recipe {
-  steps = folds.map(fold => Step.fold("fold", [fold]))
+  steps = folds.map(fold => Step.fold("fold", [fold], none))
   Recipe { cloth, steps: steps + [:dip(Bath { cloth, folds, clamp: Clamp {}, time: 1m })] }
 }
 

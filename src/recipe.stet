@@ -9,8 +9,13 @@ import ./measures { BadWord }
 import ./shade { Dip }
 import ./stack { Fold, Missed, Stack, Way }
 
-// A line of the recipe, after the cloth's.
-pub type Step = fold(words: Text, folds: List<Fold>) | block | dip(Bath) | unclamp | open
+// A line of the recipe, after the cloth's. `from` is the side that pleats or triangles start from.
+pub type Step =
+  | fold(words: Text, folds: List<Fold>, from: Side?)
+  | block
+  | dip(Bath)
+  | unclamp
+  | open
 
 pub data Recipe { cloth: Point, steps: List<Step> }
 
@@ -96,10 +101,7 @@ fn Draft.follow(edit self, words: [Str]) {
   bundle = @stack.bounds()
   match words[0] {
     "cloth" => fail Problem.second_cloth
-    "fold" => {
-      fold = read_fold(words[1..], bundle)
-      @add_folds(words, [fold.crease], fold.way)
-    }
+    "fold" => @add_folds(words, read_fold(words[1..], bundle))
     "pleat" => @add_folds(words, read_pleats(words[1..], bundle))
     "triangles" => @add_folds(words, read_triangles(words[1..], bundle))
     "block" => @add_block(words[1..], bundle)
@@ -118,7 +120,10 @@ fn Draft.follow(edit self, words: [Str]) {
   }
 }
 
-fn Draft.add_folds(edit self, words: [Str], lines: [Line], first: Way = :over) {
+// The creases that a line lays out, and the way that the first to be made goes.
+data Folding { lines: List<Line>, first: Way = :over, from: Side? = none }
+
+fn Draft.add_folds(edit self, words: [Str], folding: Folding) {
   if not (@clamp.front.is_empty() and @clamp.back.is_empty()) {
     fail if @steps.any(step => step is :dip(_)) {
       Problem.still_clamped
@@ -127,15 +132,15 @@ fn Draft.add_folds(edit self, words: [Str], lines: [Line], first: Way = :over) {
     }
   }
 
-  folds = creases.accordion(edit @stack, lines, first)
+  folds = creases.accordion(edit @stack, folding.lines, folding.first)
   @folds.extend(folds)
-  @steps.push(:fold(words.join(" "), folds))
+  @steps.push(:fold(words.join(" "), folds, folding.from))
 }
 
-fn read_fold(words: [Str], bundle: Bounds) -> Fold {
+fn read_fold(words: [Str], bundle: Bounds) -> Folding {
   word = words.first() else fail Problem.bad_fold
   way = Way.from_name(word) else fail BadWord { word, expected: "over or under" }
-  Fold { crease: read_crease(words[1..], bundle), way }
+  Folding { lines: [read_crease(words[1..], bundle)], first: way }
 }
 
 fn read_crease(words: [Str], bundle: Bounds) -> Line {
@@ -153,21 +158,24 @@ fn read_crease(words: [Str], bundle: Bounds) -> Line {
   }
 }
 
-fn read_pleats(words: [Str], bundle: Bounds) -> List<Line> {
+fn read_pleats(words: [Str], bundle: Bounds) -> Folding {
   [word, "from", side] = words else fail Problem.bad_pleat
   if word.to_int() is some(count) and count >= 2 {
-    return creases.pleats(bundle, read_side(side), count)
+    from = read_side(side)
+    return Folding { lines: creases.pleats(bundle, from, count), from }
   }
 
   fail BadWord { word, expected: "a count of 2 or more" }
 }
 
-fn read_triangles(words: [Str], bundle: Bounds) -> List<Line> {
-  match words {
-    ["45", "from", side] => creases.triangles(bundle, read_side(side), Triangle.right_angled)
-    ["60", "from", side] => creases.triangles(bundle, read_side(side), Triangle.equilateral)
+fn read_triangles(words: [Str], bundle: Bounds) -> Folding {
+  (triangle, from) = match words {
+    ["45", "from", side] => (Triangle.right_angled, read_side(side))
+    ["60", "from", side] => (Triangle.equilateral, read_side(side))
     else => fail Problem.bad_triangles
   }
+
+  Folding { lines: creases.triangles(bundle, from, triangle), from }
 }
 
 fn read_side(word: Str) -> Side {

@@ -68,7 +68,7 @@ test "on any bundle, triangles make just the creases that cross it, over and und
     expect draft.follow(words) fails Missed {}
   } else {
     draft.follow(words)
-    expect draft.steps.last() is some(:fold(_, drawn)) and drawn == wanted
+    expect draft.steps.last() is some(:fold(_, drawn, _)) and drawn == wanted
     expect draft.folds.last_items(wanted.size) == wanted and draft.stack == stack
   }
 }

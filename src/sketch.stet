@@ -3,7 +3,7 @@ import markup
 import ./clamp { Shape }
 import ./geometry { Bounds, Point, point }
 import ./measures { tenths }
-import ./stack { Facet, Fold }
+import ./stack { Facet, Fold, Way }
 
 // The width and height of a drawing, and the blank border inside that.
 pub const side = 280.0
@@ -37,9 +37,11 @@ fn View.disc(self, center: Point, radius: F64) -> Text {
   "M{ends[3]}{arcs.join("")}Z"
 }
 
-pub fn View.facet(self, facet: Facet) -> Html {
+pub fn View.facet(self, facet: Facet) -> Html { @facet_part(facet, facet.outline) }
+
+pub fn View.facet_part(self, facet: Facet, part: [Point]) -> Html {
   face = if facet.placement.is_face_up() { "up" } else { "down" }
-  "<path class='facet {face}' d='{@outline(facet.outline)}'/>\n"
+  "<path class='facet {face}' d='{@outline(part)}'/>\n"
 }
 
 // Draws a facet on the opened cloth, with `tint` from 0 for white to 1 for indigo.
@@ -57,10 +59,10 @@ pub fn View.flap(self, parts: [List<Point>]) -> Html {
 fn View.plain(self, corners: [Point]) -> Html { "<path d='{@outline(corners)}'/>" }
 
 // Draws a crease as far as it runs through these layers, or nothing if it only cuts a later flap.
-pub fn View.crease(self, fold: Fold, layers: [Facet]) -> Html {
+pub fn View.crease(self, fold: Fold, layers: [List<Point>]) -> Html {
   line = fold.crease
   ends = layers
-    .flat_map(facet => line.clip(facet.outline))
+    .flat_map(outline => line.clip(outline))
     .filter(corner => line.offset(corner).abs() <= geometry.tolerance)
   from = ends.min_by(end => line.normal.cross(end)) else return ""
   to = ends.max_by(end => line.normal.cross(end)) else return ""
@@ -68,10 +70,9 @@ pub fn View.crease(self, fold: Fold, layers: [Facet]) -> Html {
 }
 
 // The arrow of a flap that goes under is dotted, as it's out of sight.
-pub fn View.arrow(self, from: Point, fold: Fold) -> Html {
-  to = fold.crease.mirror(from)
+pub fn View.arrow(self, from: Point, to: Point, way: Way) -> Html {
   bend = geometry.midpoint(from, to) + point(to.y - from.y, from.x - to.x) * 0.25
-  "<path class='arrow {fold.way.name}' d='M{@pair(from)}Q{@pair(bend)} {@pair(to)}'/>\n"
+  "<path class='arrow {way.name}' d='M{@pair(from)}Q{@pair(bend)} {@pair(to)}'/>\n"
 }
 
 pub fn View.block(self, shape: Shape) -> Html {
@@ -82,4 +83,9 @@ pub fn View.block(self, shape: Shape) -> Html {
   }
 
   "<path class='block' d='{outline}'/>\n"
+}
+
+// Writes a remark in the border below a drawing.
+pub fn caption(words: Str) -> Html {
+  "<text class=\"note\" x=\"8\" y=\"{side - 8.0}\">{words}</text>\n"
 }

@@ -64,9 +64,9 @@ pub fn Clamp.gap(self, face: Face, place: Point) -> F64 {
 }
 
 // A block covers its own rim, so that one that's cut to fit the bundle leaves nothing out.
-pub fn Clamp.covers(self, face: Face, place: Point) -> Bool {
-  @gap(face, place) <= 2.0 * geometry.tolerance
-}
+pub fn is_covered(gap: F64) -> Bool { gap <= 2.0 * geometry.tolerance }
+
+pub fn Clamp.covers(self, face: Face, place: Point) -> Bool { is_covered(@gap(face, place)) }
 
 // Whether the cloth at a place is fully clamped.
 pub fn Clamp.pinches(self, place: Point) -> Bool {

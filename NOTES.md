@@ -1,10 +1,8 @@
 # Notes
 
 ## Open questions
-- Should dye bleed in under the blocks? The ticket for `--bleed` averages every pixel, which would
-  tint pinched cloth, but SPEC.md and rule 3 say that it stays undyed. The rule is kept: a pixel gets
-  nothing from a dip that pinches it. It still counts, as undyed cloth, in its neighbors' averages. So
-  a block's outline stays sharp, and the cloth just outside it is paler than that farther off.
+- Should the SVG leave out a stretch of a polygon's outline that covers nothing? It has no effect on
+  the cloth, but the blocks' panels draw each outline as it's written, so it shows there as a thin line.
 
 ## Rules that must always hold
 1. Every point of my cloth belongs to exactly one facet, however I fold it.
@@ -40,10 +38,12 @@
   edges and the linen is a little uneven. Rule 6 says what does hold.
 - Rules 5, 6, 8 and 9 compare cloths that have the same bleed. In rule 6, the open face takes in the
   spot's whole square.
+- Pinched cloth counts as undyed in its neighbors' averages. So with a bleed, the cloth just outside a
+  block is paler than that farther off.
 - A bleed's average is rounded up to a whole unit of dye, so a dyed pixel never loses all of it.
 - A pixel whose middle is exactly the bleed away is in the square. Pixels needn't be quite square, so
   a bleed may take in more of them one way than the other.
-- A block that's too thin for the picture gets no warning.
+- A picture that's too coarse for its blocks or its edges gets no warning.
 - A fold while a block is on is a mistake. After a dip, its message mentions `unclamp`.
 - A mistake in the recipe is reported before a `--dip` or an `--after` that doesn't fit its dips,
   and before an output that can't be written.
@@ -67,7 +67,7 @@
   many degrees clockwise the cloth's top now points, and `area` is in square millimeters. A layer's
   number isn't its depth where some layers cover only part of the bundle.
 - A polygon that crosses itself covers what an odd number of its loops enclose. A stretch of
-  outline that comes back within 0.001 mm of itself covers nothing, though the SVG draws it as written.
+  outline that comes back within 0.001 mm of itself covers nothing, and nor does a rectangle that thin.
 - Existing pictures are replaced. A run is refused if any two of the recipe, the pictures and the
   `--facets` table would share a file or a pipe. They may share a device, such as /dev/null.
 - The summary goes to standard error, so `--cloth /dev/stdout` can feed a pipe.

@@ -156,6 +156,7 @@ pub fn distances(grid: Grid, sites: [Site], sources: [Arrival]) -> List<F64?> {
   }
 
   while search.waiting.take_nearest() is some(band) {
+    // Every distance that's known or waiting has a way from a source.
     invariant search.is_sound(grid, sites, sources)
 
     for arrival in band {
@@ -187,7 +188,6 @@ fn Search.go_on(
     for x in max(column - 1, 0)..min(column + 2, grid.columns) {
       pixel = y * grid.columns + x
       distance = from.distance + sites[pixel].stride(x - column, y - row)
-      prove pixel % grid.columns == x and pixel / grid.columns == y
       proof way_goes_on(grid, sites, sources, from, Arrival { pixel: u32(pixel), distance })
       @offer(sites, pixel, distance)
     }

@@ -7,6 +7,7 @@ import ./exposure { Bundle }
 import ./geometry { Bounds, Line, Point, point }
 import ./measures { size_text }
 import ./recipe { Recipe, Step }
+import ./shade { DipTime }
 import ./sketch { View }
 import ./stack { Facet, Fold, Stack }
 
@@ -77,13 +78,13 @@ fn panels_of(plan: Recipe, at: Size, edit stack: Stack) -> List<Panel> {
       stack = Stack.new(plan.cloth)
       [bundle_panel("open", stack, stack.layers, [])]
     }
-    :dip(bath) => {
-      title = dip_title(dip_count(plan.steps[..at + 1]), dip_count(plan.steps), bath.time)
+    :dip(dip) => {
+      title = dip_title(dip_count(plan.steps[..at + 1]), dip_count(plan.steps), dip.time)
       if follows_dip(plan.steps, at) { return [opened_panel(title, stack)] }
       behind = stack.layers.reversed()
       [
-        blocks_panel("blocks on the front", stack, stack.layers, bath.clamp.front),
-        blocks_panel("blocks on the back, seen through", stack, behind, bath.clamp.back),
+        blocks_panel("blocks on the front", stack, stack.layers, dip.clamp.front),
+        blocks_panel("blocks on the back, seen through", stack, behind, dip.clamp.back),
         opened_panel(title, stack),
       ]
     }
@@ -210,12 +211,12 @@ fn opened_panel(title: Str, stack: Stack) -> Panel {
   Panel { title, note: "paler facets lay nearer the stack's middle", drawing: "{facets}" }
 }
 
-fn dip_title(number: Int, count: Int, dip: Duration) -> Text {
-  if count == 1 { return "dip for {time_text(dip)}, and open" }
-  "dip {number} of {count}, for {time_text(dip)}"
+fn dip_title(number: Int, count: Int, dip_time: DipTime) -> Text {
+  if count == 1 { return "dip for {time_text(dip_time)}, and open" }
+  "dip {number} of {count}, for {time_text(dip_time)}"
 }
 
 // Writes 10m and 2h, and not 10m0s and 2h0m0s.
-fn time_text(dip: Duration) -> Text {
-  time.format_duration(dip).replace("m0s", "m").replace("h0m", "h")
+fn time_text(dip_time: DipTime) -> Text {
+  time.format_duration(dip_time).replace("m0s", "m").replace("h0m", "h")
 }

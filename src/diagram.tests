@@ -1,4 +1,4 @@
-import ./bath { Bath }
+import ./dip { Dip }
 import ./model
 import ./samples { Move }
 import ./stack { Fold, Way }
@@ -110,9 +110,12 @@ test "a long line's title stops short of the next panel" {
   expect widths.size == 4 and widths.all(width => width < 300.0)
 }
 
-test "every title fits its panel, and fills most of it if it had to shrink" (digits: u8, dip: u32) {
+test "every title fits its panel, and fills most of it if it had to shrink" (
+  digits: u8,
+  seconds: u32,
+) {
   line = "fold over 0,0 onto 33.3{"3".repeat(digits)}%,0"
-  text = svg(recipe.read("cloth 200 100\n{line}\ndip {dip}s"))
+  text = svg(recipe.read("cloth 200 100\n{line}\ndip {seconds}s"))
   widths = title_widths(text)
   expect text.contains(">1. {line}<") and widths.all(width => width < 300.0)
   expect widths[0] > min(0.6 * 12.5 * F64(line.size), 270.0)
@@ -225,7 +228,7 @@ test "any long strip shows four widths of one end, with the creases there and an
   (drawn, scale) = (drawn_bundle(drawing), 232.0 / 120.0)
   expect (drawn.extent() - window * scale).length() < 0.2
 
-  folds = plan.baths()[0].folds
+  folds = plan.dips()[0].folds
   shown = Bounds { low: corner, high: corner + window }.corners()
   crossing =
     folds.filter(fold => fold.crease.has_ahead(shown) and fold.crease.opposite().has_ahead(shown))
@@ -390,7 +393,7 @@ test "a thick bundle pales all the way to where its layers stop being counted" {
 // Returns a recipe that makes these folds, and dips.
 fn dipped(cloth: Point, folds: [Fold]) -> Recipe {
   steps = folds.map(fold => Step.fold("fold", [fold], none))
-  Recipe { cloth, steps: steps + [:dip(Bath { cloth, folds, clamp: Clamp {}, time: 1m })] }
+  Recipe { cloth, steps: steps + [:dip(Dip { cloth, folds, clamp: Clamp {}, time: 1m })] }
 }
 
 test "each facet is drawn in its place, and tinted by the layers over its middle" (
@@ -454,5 +457,5 @@ test "where other layers end at a facet's middle, it's tinted like some of its c
   }
 }
 
-expect [0s, 500ms, 90s, 10m, 2h, 2h + 5s].map(dip => time_text(dip))
+expect [0s, 500ms, 90s, 10m, 2h, 2h + 5s].map(dip_time => time_text(dip_time))
   == ["0s", "500ms", "1m30s", "10m", "2h", "2h5s"]

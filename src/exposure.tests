@@ -257,8 +257,8 @@ test "open edges agree with the model, on thick bundles of crossed folds and tri
     "pleat 8 from top\nfold over 0,0 onto 300,0\nfold over 100%,0 onto 150,0",
     "fold over left\nfold over top\nfold under right\nfold over bottom\nfold over 0,0 onto 90,70",
   )
-  bath = samples.bath_of("cloth 693 600\n{lines}")
-  (open, closed) = compare_edges(bath.bundle(), bath.folds)
+  dip = samples.dip_of("cloth 693 600\n{lines}")
+  (open, closed) = compare_edges(dip.bundle(), dip.folds)
   expect open > 100 and closed > 100
 }
 

@@ -11,7 +11,7 @@ import ./outputs
 import ./picture
 import ./recipe { Mistake, Recipe }
 import ./report
-import ./shade { Dip }
+import ./shade { DipTime }
 
 // Previews a folded and clamped indigo pattern.
 data Options {
@@ -29,18 +29,18 @@ Options is cli.Cli {
   recipe as "RECIPE", dip as "--dip TIME", bleed as "--bleed MM"
 }
 
-data Times { each: List<Dip> }
+data Times { each: List<DipTime> }
 
 Times is Shown {
-  fn text(self) -> Text { @each.map(dip => "{dip}").join(",") }
+  fn text(self) -> Text { @each.map(dip_time => "{dip_time}").join(",") }
 }
 
 Times is FromText {
   misfit = "has to be a length of time, such as 30s or 1h30m, or one for each dip, as in 10m,45s"
 
   fn read(text: Str) -> Times? {
-    var times = List<Dip>()
-    for word in text.split(',') { times.push(try Dip.of(try time.parse_duration(word))) }
+    var times = List<DipTime>()
+    for word in text.split(',') { times.push(try DipTime.of(try time.parse_duration(word))) }
     Times { each: times }
   }
 }
@@ -83,18 +83,18 @@ fn read_recipe(path: Path?) -> Recipe {
 
 // The times are counted against the whole recipe, wherever `--after` ends it.
 fn adjust(edit plan: Recipe, options: Options) {
-  count = plan.baths().size
-  dips = "the recipe has {count.with_noun("dip", "dips")}"
+  count = plan.dips().size
+  how_many = "the recipe has {count.with_noun("dip", "dips")}"
   if options.dip is some(times) {
     match times.each {
       [only] => plan.set_times(List.filled(count, only))
       all if all.size == count => plan.set_times(all)
-      else => fail Misfit { message: "--dip has {times.each.size} times, but {dips}" }
+      else => fail Misfit { message: "--dip has {times.each.size} times, but {how_many}" }
     }
   }
 
   if options.after is some(last) {
-    if not 1 <= last <= count { fail Misfit { message: "--after is {last}, but {dips}" } }
+    if not 1 <= last <= count { fail Misfit { message: "--after is {last}, but {how_many}" } }
     plan.end_after(last)
   }
 }
@@ -116,9 +116,9 @@ fn run(options: Options) {
   outputs.check(steps_path)
   if options.facets { outputs.check_stdout() }
 
-  baths = plan.baths()
+  dips = plan.dips()
   pixels = Grid.new(plan.cloth, options.size)
-  ppm = picture.ppm(baths, pixels, Spread.new(options.bleed, pixels))
+  ppm = picture.ppm(dips, pixels, Spread.new(options.bleed, pixels))
 
   // Two new files can only be compared once one of them exists, since a disk may ignore case.
   is_new = io.stat(cloth_path) is none
@@ -131,8 +131,8 @@ fn run(options: Options) {
   io.save_or_print(steps_path, add => diagram.write(plan, add))
 
   // The summary stays off standard output, where a picture may have gone.
-  io.print_error(report.summary(baths))
-  if options.facets { io.write_stdout(report.facet_tables(baths)) }
+  io.print_error(report.summary(dips))
+  if options.facets { io.write_stdout(report.facet_tables(dips)) }
 }
 
 fn main() -> u8 {

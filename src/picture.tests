@@ -2,15 +2,15 @@ import ./clamp
 import ./geometry { point }
 import ./model
 import ./recipe
-import ./samples { Move, bath_of }
-import ./shade { Dip }
+import ./samples { Move, dip_of }
+import ./shade { DipTime }
 
-fn Bath.lasting(self, time: Dip) -> Bath { Bath { ..self, time } }
+fn Dip.lasting(self, time: DipTime) -> Dip { Dip { ..self, time } }
 
 // Returns the average red of each layer, from the back to the front. More red is paler.
-fn paleness(bath: Bath, bleed: bleeding.Bleed) -> List<Int> {
-  (stack, grid) = (bath.stack(), Grid.new(bath.cloth, 160))
-  bytes = dyed([bath], grid, Spread.new(bleed, grid))
+fn paleness(dip: Dip, bleed: bleeding.Bleed) -> List<Int> {
+  (stack, grid) = (dip.stack(), Grid.new(dip.cloth, 160))
+  bytes = dyed([dip], grid, Spread.new(bleed, grid))
   var reds = List.filled(stack.layers.size, List<Int>())
   for pixel in 0..grid.count() {
     reds[stack.layer_of(grid.spot(pixel))].push(Int(bytes[3 * pixel]))
@@ -26,7 +26,7 @@ test "layers get paler from each face toward the middle" {
     "pleat 2 from top\ntriangles 45 from left",
     "pleat 4 from top\npleat 2 from left\nblock both circle 50%,50% 20",
   )
-  layers = paleness(bath_of("cloth 480 480\n{folds}").lasting(5m), each(0.0, 20.0))
+  layers = paleness(dip_of("cloth 480 480\n{folds}").lasting(5m), each(0.0, 20.0))
   expect layers.size == 8
   expect every depth in 0..3 { layers[depth] < layers[depth + 1] }
   expect every depth in 0..3 { layers[7 - depth] < layers[6 - depth] }
@@ -38,12 +38,12 @@ const windows: Str = embed "../examples/windows.txt"
 const halved: Text = "cloth 600 600\n" + "fold over left\nfold over top\n".repeat(3) + "dip 15m"
 
 // Returns the pixels that aren't pinched, by how many layers lie between them and the nearer face.
-fn loose_pixels_by_depth(bath: Bath, grid: Grid) -> List<List<Int>> {
-  folds = bath.folds
+fn loose_pixels_by_depth(dip: Dip, grid: Grid) -> List<List<Int>> {
+  folds = dip.folds
   var pixels = List<List<Int>>()
   for pixel in 0..grid.count() {
     followed = model.follow(grid.spot(pixel), folds) else continue
-    if bath.clamp.pinches(followed.place) { continue }
+    if dip.clamp.pinches(followed.place) { continue }
     depth = model.depth(grid.cloth, folds, grid.spot(pixel)) else continue
     pixels.grow_to(depth + 1, [])
     pixels[depth].push(pixel)
@@ -54,22 +54,22 @@ fn loose_pixels_by_depth(bath: Bath, grid: Grid) -> List<List<Int>> {
 
 test "in a thick bundle, each of the four outer depths is darker than every one inside it" {
   set_time_limit(120s)
-  bath = recipe.read(each(lattice, snowflake, windows, halved[..])).baths()[0]
-  grid = Grid.new(bath.cloth, 240)
-  depths = loose_pixels_by_depth(bath, grid)
+  dip = recipe.read(each(lattice, snowflake, windows, halved[..])).dips()[0]
+  grid = Grid.new(dip.cloth, 240)
+  depths = loose_pixels_by_depth(dip, grid)
   expect depths.size >= 13
 
-  for dip in [1m, 5m, bath.time, 1h, 4h] {
-    bytes = dyed([bath.lasting(dip)], grid)
+  for time in [1m, 5m, dip.time, 1h, 4h] {
+    bytes = dyed([dip.lasting(time)], grid)
     reds = depths.map(pixels => F64(pixels.sum(pixel => Int(bytes[3 * pixel]))) / F64(pixels.size))
     expect every outer in 0..4 { reds[outer + 1..].all(inner => reds[outer] < inner) }
   }
 }
 
 test "a clamped circle opens as one bare circle in each layer, and the rest is dyed" {
-  bath = bath_of("cloth 200 200\nfold over left\nfold over top\nblock both circle 30,40 20")
-  grid = Grid.new(bath.cloth, 50)
-  (before, after) = (dyed([bath.lasting(0s)], grid), dyed([bath.lasting(1h)], grid))
+  dip = dip_of("cloth 200 200\nfold over left\nfold over top\nblock both circle 30,40 20")
+  grid = Grid.new(dip.cloth, 50)
+  (before, after) = (dyed([dip.lasting(0s)], grid), dyed([dip.lasting(1h)], grid))
   expect before.all(byte => byte > 200)
 
   centers = [point(70, 60), point(130, 60), point(70, 140), point(130, 140)]
@@ -85,18 +85,18 @@ test "a clamped circle opens as one bare circle in each layer, and the rest is d
 }
 
 test "a block that's cut to fit a triangle leaves no dye along the folds" {
-  bath = bath_of("""
+  dip = dip_of("""
     cloth 80 80
     pleat 2 from top
     triangles 45 from left
     block both polygon 100%,100% 100%,0 0,100%
     """)
-  grid = Grid.new(bath.cloth, each(20, 21))
-  expect dyed([bath.lasting(24h)], grid) == dyed([bath.lasting(0s)], grid)
+  grid = Grid.new(dip.cloth, each(20, 21))
+  expect dyed([dip.lasting(24h)], grid) == dyed([dip.lasting(0s)], grid)
 }
 
 test "on an open face, two dips match one that's four times as long" (micros: u32) {
-  flat = bath_of("cloth 90 60")
+  flat = dip_of("cloth 90 60")
   (grid, time) = (Grid.new(flat.cloth, 12), each(10m, 1us * Int(micros)))
   spread = Spread.new(each(0.0, 20.0), grid)
   twice = dyed([flat.lasting(time), flat.lasting(time)], grid, spread)
@@ -105,24 +105,24 @@ test "on an open face, two dips match one that's four times as long" (micros: u3
 }
 
 test "repeated dips darken the cloth that one reaches, and creep no farther" {
-  bath = bath_of("cloth 400 80\npleat 5 from left").lasting(16s)
-  grid = Grid.new(bath.cloth, 100)
-  (bare, once, often) = (dyed([], grid), dyed([bath], grid), dyed(List.filled(20, bath), grid))
+  dip = dip_of("cloth 400 80\npleat 5 from left").lasting(16s)
+  grid = Grid.new(dip.cloth, 100)
+  (bare, once, often) = (dyed([], grid), dyed([dip], grid), dyed(List.filled(20, dip), grid))
 
   // The dye goes 4 mm, and the second and third pleats are 2.5 and 5 mm in.
   (second, third) = (3 * Int(grid.pixel(point(121, 41))), 3 * Int(grid.pixel(point(201, 41))))
   expect often[second] < once[second] < bare[second]
   expect often[third] == bare[third]
-  expect dyed([bath.lasting(64s)], grid)[third] < bare[third]
+  expect dyed([dip.lasting(64s)], grid)[third] < bare[third]
 }
 
 // A dip of the sample cloth, with a circle pinched at a place in the bundle.
 data Sample { moves: List<Move>, circle: (samples.Tenth, samples.Tenth), seconds: u8 }
 
-fn Sample.bath(self) -> Bath {
+fn Sample.dip(self) -> Dip {
   (stack, folds) = samples.folded(@moves.first_items(3))
   block = clamp.Shape.circle(samples.place_in(stack, @circle), 25)
-  Bath {
+  Dip {
     cloth: stack.cloth,
     folds,
     clamp: clamp.Clamp { front: [block], back: [block] },
@@ -134,37 +134,37 @@ test "a dip never pales the cloth, and leaves what it pinches just as it was" (
   earlier: [Sample; 2],
   last: Sample,
 ) {
-  (baths, bath) = (earlier.map(sample => sample.bath()), last.bath())
-  grid = Grid.new(bath.cloth, 12)
+  (dips, dip) = (earlier.map(sample => sample.dip()), last.dip())
+  grid = Grid.new(dip.cloth, 12)
   spread = Spread.new(each(0.0, 20.0), grid)
-  (before, after) = (dyed(baths, grid, spread), dyed(baths + [bath], grid, spread))
+  (before, after) = (dyed(dips, grid, spread), dyed(dips + [dip], grid, spread))
   for at, byte in after {
     expect byte <= before[at]
-    followed = model.follow(grid.spot(at / 3), bath.folds) else continue
-    if bath.clamp.pinches(followed.place) { expect byte == before[at] }
+    followed = model.follow(grid.spot(at / 3), dip.folds) else continue
+    if dip.clamp.pinches(followed.place) { expect byte == before[at] }
   }
 }
 
-test "neither the order of the dips nor a dip of 0s changes the cloth" (dips: [Sample; 3]) {
-  (a, b, c) = (dips[0].bath(), dips[1].bath(), dips[2].bath())
+test "neither the order of the dips nor a dip of 0s changes the cloth" (three: [Sample; 3]) {
+  (a, b, c) = (three[0].dip(), three[1].dip(), three[2].dip())
   grid = Grid.new(a.cloth, 12)
   spread = Spread.new(each(0.0, 20.0), grid)
   expect dyed([a, b, c], grid, spread) == dyed([c, a, b.lasting(0s), b], grid, spread)
 }
 
 test "a small opening in a block still takes dye, though the widest bleed pales it" {
-  bath = bath_of("cloth 100 100\nblock both ring 50,50 6 80").lasting(1s)
-  grid = Grid.new(bath.cloth, each(5, 15, 101))
+  dip = dip_of("cloth 100 100\nblock both ring 50,50 6 80").lasting(1s)
+  grid = Grid.new(dip.cloth, each(5, 15, 101))
   red = 3 * Int(grid.pixel(point(50, 50)))
-  bled = dyed([bath], grid, Spread.new(20.0, grid))
-  expect dyed([bath], grid)[red] < bled[red] < dyed([], grid)[red]
+  bled = dyed([dip], grid, Spread.new(20.0, grid))
+  expect dyed([dip], grid)[red] < bled[red] < dyed([], grid)[red]
 }
 
 const moons: Str = embed "../examples/moons.txt"
 
 test "the moons come out white, in middle blue diamonds on a dark ground" {
   grid = Grid.new(point(600, 400), 60)
-  bytes = dyed(recipe.read(moons).baths(), grid)
+  bytes = dyed(recipe.read(moons).dips(), grid)
   center = point(each(100.0, 300.0, 500.0), each(100.0, 300.0))
   expect [point(0, 0), point(60, 0), point(75, 75)].map(
     offset => bytes[3 * grid.pixel(center + offset)]

@@ -1,34 +1,34 @@
 // Reads a recipe. It folds the cloth as it goes, since each line is measured on the bundle that the
 // lines above it have made.
 import time
-import ./bath { Bath }
 import ./clamp { Clamp, Shape }
 import ./creases { Side, TooNarrow, Triangle }
+import ./dip { Dip }
 import ./geometry { Bounds, Line, Point }
 import ./measures { BadWord }
-import ./shade { Dip }
+import ./shade { DipTime }
 import ./stack { Fold, Missed, Stack, Way }
 
 // A line of the recipe, after the cloth's. `from` is the side that pleats or triangles start from.
 pub type Step =
   | fold(words: Text, folds: List<Fold>, from: Side?)
   | block
-  | dip(Bath)
+  | dip(Dip)
   | unclamp
   | open
 
 pub data Recipe { cloth: Point, steps: List<Step> }
 
-pub fn Recipe.baths(self) -> List<Bath> {
-  @steps.filter_map(step => if step is :dip(bath) { bath } else { none })
+pub fn Recipe.dips(self) -> List<Dip> {
+  @steps.filter_map(step => if step is :dip(dip) { dip } else { none })
 }
 
 // Takes a time for each dip, in order.
-pub fn Recipe.set_times(edit self, times: [Dip]) {
+pub fn Recipe.set_times(edit self, times: [DipTime]) {
   var done = 0
   for edit step in @steps {
-    if edit step is :dip(bath) {
-      bath.time = times[done]
+    if edit step is :dip(dip) {
+      dip.time = times[done]
       done += 1
     }
   }
@@ -36,8 +36,8 @@ pub fn Recipe.set_times(edit self, times: [Dip]) {
 
 // Drops all that follows one of the dips, counting from 1.
 pub fn Recipe.end_after(edit self, last: Int) {
-  dips = List.filled_by(@steps.size, at => at).filter(at => @steps[at] is :dip(_))
-  @steps.truncate(dips[last - 1] + 1)
+  dip_steps = List.filled_by(@steps.size, at => at).filter(at => @steps[at] is :dip(_))
+  @steps.truncate(dip_steps[last - 1] + 1)
 }
 
 // What the lines so far have made. `folds` are those that are in the stack.
@@ -105,7 +105,7 @@ fn Draft.follow(edit self, words: [Str]) {
     "pleat" => @add_folds(words, read_pleats(words[1..], bundle))
     "triangles" => @add_folds(words, read_triangles(words[1..], bundle))
     "block" => @add_block(words[1..], bundle)
-    "dip" => @add_dip(read_dip(words[1..].join(" ")))
+    "dip" => @add_dip(read_time(words[1..].join(" ")))
     "unclamp" => {
       @take_off_blocks(words)
       @steps.push(:unclamp)
@@ -216,8 +216,8 @@ fn read_places(words: [Str], bundle: Bounds) -> List<Point> {
   words.map(word => measures.place(word, bundle))
 }
 
-fn Draft.add_dip(edit self, time: Dip) {
-  @steps.push(:dip(Bath { cloth: @stack.cloth, folds: @folds, clamp: @clamp, time }))
+fn Draft.add_dip(edit self, time: DipTime) {
+  @steps.push(:dip(Dip { cloth: @stack.cloth, folds: @folds, clamp: @clamp, time }))
 }
 
 fn Draft.take_off_blocks(edit self, words: [Str]) {
@@ -226,7 +226,7 @@ fn Draft.take_off_blocks(edit self, words: [Str]) {
   @clamp = Clamp {}
 }
 
-fn read_dip(word: Str) -> Dip {
-  if time.parse_duration(word) is some(dip) and dip >= 0s { return dip }
+fn read_time(word: Str) -> DipTime {
+  if time.parse_duration(word) is some(dip_time) and dip_time >= 0s { return dip_time }
   fail BadWord { word, expected: "a time such as 90s, 10m or 1h30m" }
 }

@@ -7,7 +7,7 @@ fn outcome(lines: Str) -> Text {
     return "{mistake.line else 0}: {mistake.message}"
   }
 
-  stack = recipe.baths()[0].stack()
+  stack = recipe.dips()[0].stack()
   bounds = stack.bounds()
   corner = "{measures.tenths(bounds.low.x)},{measures.tenths(bounds.low.y)}"
   "{stack.layers.size} in {measures.size_text(bounds.extent())} at {corner}"
@@ -84,8 +84,8 @@ test "blocks are measured on the folded bundle, and go on the faces that they na
     """)
   square = clamp.polygon([point(200, 0), point(210, 0), point(210, 10), point(200, 10)])
     else panic("it has an area")
-  expect recipe.baths()[0].clamp.front == [:circle(point(300, 100), 20), square]
-  expect recipe.baths()[0].clamp.back == [:ring(point(200, 0), 5, 8), square]
+  expect recipe.dips()[0].clamp.front == [:circle(point(300, 100), 20), square]
+  expect recipe.dips()[0].clamp.back == [:ring(point(200, 0), 5, 8), square]
 }
 
 expect outcome("block both bar 0,0 9,9 3\nfold over left") == "3: the folds come before the blocks"
@@ -103,7 +103,7 @@ test "a block needs an area" {
   expect outcome("block both {shape}") == "2: the block has no area"
 }
 
-expect read("cloth 3 4\ndip 1h 30m").baths()[0].time == 90m
+expect read("cloth 3 4\ndip 1h 30m").dips()[0].time == 90m
 expect read("cloth 3 4") fails Mistake { line: none, message: "a recipe ends with: dip TIME" }
 
 expect read("cloth 3 4\ndip 5m\nfold over left") fails Mistake {
@@ -116,8 +116,8 @@ expect outcome(each("dip", "dip 10", "dip -1m")).starts_with("2: expected a time
 // Says how many facets and blocks each dip has, on a cloth of 400 by 200 mm.
 fn dips(lines: Str) -> List<(Int, Int, Int)> {
   read("cloth 400 200\n{lines}")
-    .baths()
-    .map(bath => (bath.stack().layers.size, bath.clamp.front.size, bath.clamp.back.size))
+    .dips()
+    .map(dip => (dip.stack().layers.size, dip.clamp.front.size, dip.clamp.back.size))
 }
 
 test "folds and blocks stay after a dip, and new ones join them" {
@@ -145,7 +145,7 @@ test "places are measured on the bundle as it lies after unclamp or open" {
   (word, center) = each(("unclamp", point(300, 10)), ("open", point(200, 10)))
   recipe =
     read("cloth 400 200\nfold over left\ndip 1m\n{word}\nblock front circle 50%,10 9\ndip 1m")
-  expect recipe.baths()[1].clamp.front == [:circle(center, 9)]
+  expect recipe.dips()[1].clamp.front == [:circle(center, 9)]
 }
 
 test "unclamp and open stand alone, between dips, with nothing new that's undipped" {

@@ -1,24 +1,24 @@
 // What the command prints.
 import unicode
-import ./bath { Bath }
+import ./dip { Dip }
 import ./geometry { Placement }
 import ./measures { size_text, tenths }
 import ./stack { Stack }
 
 // Has a line for each dip.
-pub fn summary(baths: [Bath]) -> Text {
-  for_each_dip(baths, ": ", stack => folded_size(stack)).join("\n")
+pub fn summary(dips: [Dip]) -> Text {
+  for_each_dip(dips, ": ", stack => folded_size(stack)).join("\n")
 }
 
-pub fn facet_tables(baths: [Bath]) -> Text {
-  for_each_dip(baths, "\n", stack => facet_table(stack)).join("")
+pub fn facet_tables(dips: [Dip]) -> Text {
+  for_each_dip(dips, "\n", stack => facet_table(stack)).join("")
 }
 
 // Describes each dip's stack. If there are several, each has its number and `separator` before it.
-fn for_each_dip(baths: [Bath], separator: Str, describe: fn(Stack) -> Text) -> List<Text> {
-  List.filled_by(baths.size, at => {
-    label = if baths.size > 1 { "dip {at + 1}{separator}" } else { "" }
-    label + describe(baths[at].stack())
+fn for_each_dip(dips: [Dip], separator: Str, describe: fn(Stack) -> Text) -> List<Text> {
+  List.filled_by(dips.size, at => {
+    label = if dips.size > 1 { "dip {at + 1}{separator}" } else { "" }
+    label + describe(dips[at].stack())
   })
 }
 

@@ -1,5 +1,5 @@
 // Folded cloths for the other modules' tests.
-import ./bath { Bath }
+import ./dip { Dip }
 import ./exposure { Bundle }
 import ./geometry { Line, Point, point }
 import ./recipe
@@ -40,12 +40,12 @@ pub fn left_of(x: F64, way: Way) -> Fold {
 }
 
 // Takes a recipe without its dip.
-pub fn bath_of(text: Str) -> Bath {
+pub fn dip_of(text: Str) -> Dip {
   plan = recipe.read("{text}\ndip 1m") catch mistake {
     panic("the sample is wrong: {mistake.message}")
   }
 
-  plan.baths()[0]
+  plan.dips()[0]
 }
 
-pub fn bundle_of(text: Str) -> Bundle { bath_of(text).bundle() }
+pub fn bundle_of(text: Str) -> Bundle { dip_of(text).bundle() }

@@ -3,7 +3,8 @@
 // of the dips matter.
 import ./soaking { Patch }
 
-pub type Dip = Duration where it >= 0s, "can't be negative"
+// How long the cloth stays in the vat.
+pub type DipTime = Duration where it >= 0s, "can't be negative"
 
 // How far the dye has crept, in micrometers. The longest Duration takes it 2^30.
 type Reach = Int where 0 <= it <= 1 << 30
@@ -27,12 +28,12 @@ table Channel | bare: Int | deepest: Int | half_dose: Int {
 }
 
 // Dye creeps as the square root of time: about 25 mm in ten minutes.
-fn reach_after(dip: Dip) -> Reach { dip.micros().isqrt() }
+fn reach_after(time: DipTime) -> Reach { time.micros().isqrt() }
 
 // Whether dye creeps this many millimeters in a dip: one in a second, and twice as far in four.
-pub spec fn is_in_reach(distance: F64, dip: Dip) -> Bool {
+pub spec fn is_in_reach(distance: F64, time: DipTime) -> Bool {
   opaque
-  micrometers(distance) * micrometers(distance) < dip.micros()
+  micrometers(distance) * micrometers(distance) < time.micros()
 }
 
 // This is all at an open surface, and falls to nothing at the farthest that the dye has reached.
@@ -44,12 +45,12 @@ fn dose_at(wet: Share, uptake: Uptake, reach: Reach) -> Dose {
   wet * wet * wet * uptake / (whole * whole) * reach / (whole * whole)
 }
 
-pub fn dose(patch: Patch, dip: Dip) -> Dose {
+pub fn dose(patch: Patch, time: DipTime) -> Dose {
   // Beyond the dye's reach there's none.
-  claim if not (patch.distance is some(distance) and is_in_reach(distance, dip)) { result == 0 }
+  claim if not (patch.distance is some(distance) and is_in_reach(distance, time)) { result == 0 }
 
   distance = patch.distance else return 0
-  reach = reach_after(dip)
+  reach = reach_after(time)
   dose_at(wetness(micrometers(distance), reach), uptake_of(patch), reach)
 }
 
@@ -82,7 +83,7 @@ pub proof fn more_is_never_paler(at: Size, less: Total, more: Total, light: Shar
   claim color_byte(at, more, light) <= color_byte(at, less, light)
 }
 
-pub proof fn longer_gives_more(patch: Patch, brief: Dip, long: Dip) {
+pub proof fn longer_gives_more(patch: Patch, brief: DipTime, long: DipTime) {
   require brief <= long
 
   claim dose(patch, brief) <= dose(patch, long)
@@ -101,28 +102,28 @@ proof fn dose_grows(damp: Share, wet: Share, uptake: Uptake, near: Reach, far: R
   claim dose_at(damp, uptake, near) <= dose_at(wet, uptake, far)
 }
 
-pub proof fn surface_takes_dye(patch: Patch, dip: Dip, at: Size, total: Total, light: Share) {
+pub proof fn surface_takes_dye(patch: Patch, time: DipTime, at: Size, total: Total, light: Share) {
   require patch.is_at_surface(), 0.64 <= patch.uptake <= 1.36
-  require total >= dose(patch, dip), light >= 955
+  require total >= dose(patch, time), light >= 955
 
-  claim if dip >= 1s { color_byte(at, total, light) < color_byte(at, 0, light) }
-  claim if dip >= 10m { color_byte(at, total, light) <= [32, 56, 107][at % 3] }
+  claim if time >= 1s { color_byte(at, total, light) < color_byte(at, 0, light) }
+  claim if time >= 10m { color_byte(at, total, light) <= [32, 56, 107][at % 3] }
 
-  reach = reach_after(dip)
+  reach = reach_after(time)
   prove uptake_of(patch) >= 650
   prove patch.distance is some(distance) and micrometers(distance) == 0
-  prove if dip >= 1s { reach >= 1000 and dose(patch, dip) >= 600 }
-  prove if dip >= 10m { reach >= 24_494 and dose(patch, dip) >= 15_500 }
+  prove if time >= 1s { reach >= 1000 and dose(patch, time) >= 600 }
+  prove if time >= 10m { reach >= 24_494 and dose(patch, time) >= 15_500 }
 }
 
 // The same threads never take more dye for being farther from the vat, or more squeezed.
-pub proof fn farther_gives_less(near: Patch, far: Patch, dip: Dip) {
+pub proof fn farther_gives_less(near: Patch, far: Patch, time: DipTime) {
   require is_as_near(near, far)
   require 0.0 <= near.uptake <= 2.0, not far.uptake > near.uptake
 
-  claim dose(far, dip) <= dose(near, dip)
+  claim dose(far, time) <= dose(near, time)
 
-  reach = reach_after(dip)
+  reach = reach_after(time)
   prove uptake_of(far) <= uptake_of(near)
   if near.distance is some(short) and far.distance is some(long) {
     (wet, damp) = (wetness(micrometers(short), reach), wetness(micrometers(long), reach))

@@ -1,5 +1,5 @@
-fn color(distance: F64?, dip: Dip) -> List<u8> {
-  total = dose(Patch { distance, uptake: 1, is_pinched: false }, dip)
+fn color(distance: F64?, time: DipTime) -> List<u8> {
+  total = dose(Patch { distance, uptake: 1, is_pinched: false }, time)
   List.filled_by(3, at => color_byte(at, total, light_of(1)))
 }
 
@@ -19,6 +19,6 @@ test "ten minutes make the surface deep blue, and it pales with the distance" {
 }
 
 test "a longer dip is darker" {
-  dip = 1m * each(1..30)
-  expect color(5.0, dip * 2)[0] < color(5.0, dip)[0]
+  time = 1m * each(1..30)
+  expect color(5.0, time * 2)[0] < color(5.0, time)[0]
 }

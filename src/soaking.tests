@@ -34,10 +34,10 @@ test "each layer of a thick bundle adds 2.5 mm, and an edge can only shorten the
       15,
     ),
   )
-  bath = samples.bath_of(lines)
-  (stack, folds) = (bath.stack(), bath.folds)
+  dip = samples.dip_of(lines)
+  (stack, folds) = (dip.stack(), dip.folds)
   grid = Grid.new(stack.cloth, 200)
-  bundle = bath.bundle()
+  bundle = dip.bundle()
   sides = stack.layers.flat_map(facet => geometry.sides(facet.outline))
   areas = stack.layers.map(facet => geometry.area(facet.outline))
   is_flush = areas.all(area => (area - areas[0]).abs() < 1.0)

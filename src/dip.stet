@@ -2,16 +2,16 @@
 import ./clamp { Clamp }
 import ./exposure { Bundle }
 import ./geometry { Point }
-import ./shade { Dip }
+import ./shade { DipTime }
 import ./stack { Fold, Stack }
 
 // This keeps the folds and not the facets that they make, which would take far more memory.
-pub data Bath { cloth: Point, folds: List<Fold>, clamp: Clamp, time: Dip }
+pub data Dip { cloth: Point, folds: List<Fold>, clamp: Clamp, time: DipTime }
 
-pub fn Bath.stack(self) -> Stack {
+pub fn Dip.stack(self) -> Stack {
   var stack = Stack.new(@cloth)
   stack.refold(@folds)
   stack
 }
 
-pub fn Bath.bundle(self) -> Bundle { Bundle.new(@stack(), @clamp) }
+pub fn Dip.bundle(self) -> Bundle { Bundle.new(@stack(), @clamp) }

@@ -1,4 +1,6 @@
 // Decides from the folded, clamped bundle where the cloth is open to the vat.
+part proofs/exposure
+
 import ./atlas { Atlas }
 import ./clamp { Clamp, Face }
 import ./geometry { Line, Point, tolerance }
@@ -259,15 +261,4 @@ fn middle_of_part(part: Size, count: Size) -> F64 {
   claim 0.0 <= result <= 1.0
 
   (F64(part) + 0.5) / F64(count)
-}
-
-proof fn open_edge_found(bundle: Bundle, layer: Size, edge: Edge, share: F64, spot: Point) {
-  require layer < bundle.edges.size, any own in bundle.edges[layer] { identical(own, edge) }
-  require 0.0 <= share <= 1.0, bundle.is_edge_open(layer, edge, edge.at(share))
-  require identical(
-    spot,
-    bundle.stack.layers[layer].placement.to_cloth(edge.at(share) - edge.line.normal * tolerance),
-  )
-
-  claim bundle.is_at_open_edge(layer, spot)
 }

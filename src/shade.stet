@@ -1,6 +1,8 @@
 // Turns a patch of cloth and a dipping time into a dose of dye, and a total of doses into a color.
 // This works in whole numbers, so that no rounding can make a longer dip paler, or make the order
 // of the dips matter.
+part proofs/shade
+
 import ./soaking { Patch }
 
 // How long the cloth stays in the vat.
@@ -96,12 +98,6 @@ pub proof fn longer_gives_more(patch: Patch, brief: DipTime, long: DipTime) {
   }
 }
 
-proof fn dose_grows(damp: Share, wet: Share, uptake: Uptake, near: Reach, far: Reach) {
-  require damp <= wet, near <= far
-
-  claim dose_at(damp, uptake, near) <= dose_at(wet, uptake, far)
-}
-
 pub proof fn surface_takes_dye(patch: Patch, time: DipTime, at: Size, total: Total, light: Share) {
   require patch.is_at_surface(), 0.64 <= patch.uptake <= 1.36
   require total >= dose(patch, time), light >= 955
@@ -136,10 +132,4 @@ pub spec fn is_as_near(patch: Patch, other: Patch) -> Bool {
   if other.distance is some(long) {
     patch.distance is some(short) and micrometers(short) <= micrometers(long)
   }
-}
-
-proof fn dose_grows_with_uptake(wet: Share, less: Uptake, more: Uptake, reach: Reach) {
-  require less <= more
-
-  claim dose_at(wet, less, reach) <= dose_at(wet, more, reach)
 }

@@ -1,4 +1,6 @@
 // Works out how each pixel of the cloth takes dye. Nothing here knows how long the dip is.
+part proofs/soaking
+
 import parallel
 import ./clamp { Face, is_covered }
 import ./creep { Arrival, Site }
@@ -230,16 +232,4 @@ fn edge_sources(bundle: Bundle, grid: Grid) -> List<Arrival> {
       pixel: grid.pixel(inlet.spot),
       distance: tight_entry * tightness(inlet.depth),
     }))
-}
-
-proof fn ways_are_from_vat(bundle: Bundle, grid: Grid, sites: List<Site>, sources: List<Arrival>) {
-  require sites.size == grid.count(), sources.size <= 1 << 48
-  require every at, site in sites { is_true_to(bundle, grid, grid.spot(at), site) }
-  require every source in sources { is_from_vat(bundle, grid, source) }
-
-  claim every to: Arrival {
-    if creep.has_way(grid, sites, sources, to) {
-      has_way_from_vat(bundle, grid, to.pixel, to.distance)
-    }
-  }
 }

@@ -8,6 +8,29 @@ fn with_tool(scene: fn()) {
   scenarios.run(main, autostart: false, files: [("quarters", quarters)], scene)
 }
 
+fn saved(name: Str) -> List<u8> { read_file_bytes(name) else panic("{name} wasn't saved") }
+
+// Runs a recipe, and returns its cloth and its steps.
+fn pictures(recipe: Str, options: Str) -> (List<u8>, List<u8>) {
+  expect run_command("- {options}", input: recipe).exit_code == 0
+  (saved("cloth.ppm"), saved("steps.svg"))
+}
+
+// A picture's `samples` are the red, green and blue of each pixel, row by row.
+data Image { columns: Int, samples: List<u8> }
+
+// Reads a PPM, and expects it to have just this many pixels.
+fn Image.read(ppm: [u8], columns: Int, rows: Int) -> Image {
+  samples = ppm.strip_prefix("P6\n{columns} {rows}\n255\n") else panic("the header is wrong")
+  expect samples.size == 3 * columns * rows
+  Image { columns, samples }
+}
+
+// Returns the color of each pixel in a row.
+fn Image.row(self, row: Int) -> List<List<u8>> {
+  @samples[3 * @columns * row..3 * @columns * (row + 1)].chunks(3).map(color => copy color)
+}
+
 test "the facets are listed from the front" with scenarios {
   stderr = "200 x 100 mm of cloth folds to 100 x 50 mm, in 4 facets.\n"
   stdout = """
@@ -37,16 +60,12 @@ test "a mistake in the recipe exits with 1, and a missing file with 2" with scen
   })
 }
 
-fn saved(name: Str) -> List<u8> { read_file_bytes(name) else panic("{name} wasn't saved") }
-
 test "the cloth is saved as a PPM, and --dip replaces the recipe's time" with scenarios {
-  header = "P6\n8 4\n255\n"
   with_tool(() => {
     expect run_command("quarters --size 8").exit_code == 0
     expect run_command("quarters --size 8 --dip 1m --cloth brief.ppm").exit_code == 0
-    (long, brief) = (saved("cloth.ppm"), saved("brief.ppm"))
-    expect long.starts_with(header) and long.size == header.size + 8 * 4 * 3
-    expect every at in header.size..long.size { long[at] < brief[at] }
+    (long, brief) = (Image.read(saved("cloth.ppm"), 8, 4), Image.read(saved("brief.ppm"), 8, 4))
+    expect every at, sample in long.samples { sample < brief.samples[at] }
   })
 }
 
@@ -60,9 +79,8 @@ test "the saved cloth is bare linen just where the recipe's blocks held it" with
     """
   with_tool(() => {
     expect run_command("- --size 8", input: recipe).exit_code == 0
-    file = saved("cloth.ppm")
-    pixels = file.strip_prefix("P6\n8 5\n255\n") else panic("the header is wrong")
-    expect pixels.chunks(3 * 8).map(row => row.chunks(3).map(color => mark(color)).join("")) == [
+    cloth = Image.read(saved("cloth.ppm"), 8, 5)
+    expect List.filled_by(5, row => cloth.row(row).map(color => mark(color)).join("")) == [
       "#..##..#",
       "#..##..#",
       "########",
@@ -123,23 +141,16 @@ test "with several dips, each has its own summary and its own table" with scenar
   })
 }
 
-// Runs a recipe, and returns its cloth and its steps.
-fn pictures(recipe: Str, options: Str) -> (List<u8>, List<u8>) {
-  expect run_command("- {options}", input: recipe).exit_code == 0
-  (saved("cloth.ppm"), saved("steps.svg"))
-}
-
 test "a board that's moved between dips leaves white, the second dip's blue and a darker one"
     with scenarios {
   first = "block both rectangle -10,-10 120,110\ndip 10m\n"
   second = "block both rectangle -10,-10 40,110\ndip 30s\n"
   with_tool(() => {
     [bare, long, brief, both] = ["dip 0s", first, second, "{first}unclamp\n{second}"].map(
-      lines => pictures("cloth 200 100\n{lines}", "--size 200").0
+      lines => Image.read(pictures("cloth 200 100\n{lines}", "--size 200").0, 200, 100).samples
     ) else panic("there are four")
-    header = "P6\n200 100\n255\n"
-    for at in header.size..both.size {
-      column = (at - header.size) / 3 % 200
+    for at in 0..both.size {
+      column = at / 3 % 200
       if column < 40 { expect both[at] == bare[at] }
       if column < 120 { expect both[at] == brief[at] }
       if column >= 130 { expect both[at] < min(long[at], brief[at]) }
@@ -258,16 +269,10 @@ test "a mistake is refused even if --after stops before it" with scenarios {
 
 const thirds = "cloth 300 100\npleat 3 from left\ndip 4s\n"
 
-// Returns the pixels of a row, in a cloth of 300 by 100.
-fn row_of(file: [u8], row: Int) -> List<List<u8>> {
-  bytes = file.strip_prefix("P6\n300 100\n255\n") else panic("the header is wrong")
-  bytes[900 * row..900 * (row + 1)].chunks(3).map(color => copy color)
-}
-
 test "--bleed softens the step at a crease, and leaves the cloth beyond it bare" with scenarios {
   with_tool(() => {
     [bare, sharp, soft] = ["--dip 0s", "", "--bleed 8"].map(
-      option => row_of(pictures(thirds, "--size 300 {option}").0, 50)
+      option => Image.read(pictures(thirds, "--size 300 {option}").0, 300, 100).row(50)
     ) else panic("there are three")
     expect sharp[105..195] == bare[105..195]
     expect soft[105][0] < bare[105][0] and soft[195][0] < bare[195][0]
@@ -346,12 +351,10 @@ test "two teeth in one outline dye the cloth as two rectangles do" with scenario
   squares = "block both rectangle 10,10 30,30\nblock both rectangle 70,10 90,30"
   with_tool(() => {
     [joined, apart] = [teeth, squares].map(
-      blocks => pictures("cloth 100 60\n{blocks}\ndip 10m\n", "--size 400").0
+      blocks => Image.read(pictures("cloth 100 60\n{blocks}\ndip 10m\n", "--size 400").0, 400, 240)
     ) else panic("there are two")
-    between = "P6\n400 240\n255\n".size + 3 * (120 * 400 + 200)
-    expect joined[between..between + 3] == [20, 39, 85]
-    expect joined.size == apart.size
-    expect every at, byte in joined { (Int(byte) - Int(apart[at])).abs() <= 1 }
+    expect joined.row(120)[200] == [20, 39, 85]  // This is between the teeth.
+    expect every at, sample in joined.samples { (Int(sample) - Int(apart.samples[at])).abs() <= 1 }
   })
 }
 

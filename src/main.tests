@@ -1,11 +1,16 @@
 // These tests run the real main on a simulated machine.
 import file_details
-import server/scenarios { CommandResult, read_file, read_file_bytes, run_command }
+import server/scenarios { CommandResult, read_file_bytes, run_command }
 
 const quarters = "cloth 200 100\nfold over left\nfold under top\ndip 10m\n"
 
 fn with_tool(scene: fn()) {
-  scenarios.run(main, autostart: false, files: [("quarters", quarters)], scene)
+  scenarios.run(
+    main,
+    autostart: false,
+    files: [("recipe.txt", quarters), ("earlier", "an earlier picture")],
+    scene,
+  )
 }
 
 fn saved(name: Str) -> List<u8> { read_file_bytes(name) else panic("{name} wasn't saved") }
@@ -42,28 +47,15 @@ test "the facets are listed from the front" with scenarios {
 
     """
   with_tool(() => {
-    expect run_command("quarters --facets --size 8") == CommandResult { stdout, stderr }
+    expect run_command("recipe.txt --facets --size 8") == CommandResult { stdout, stderr }
     expect run_command("- --facets --size 8", input: quarters) == CommandResult { stdout, stderr }
-  })
-}
-
-test "a mistake in the recipe exits with 1, and a missing file with 2" with scenarios {
-  with_tool(() => {
-    expect run_command("-", input: "cloth 9 9\nfold over 0,0 onto -1,0") == CommandResult {
-      exit_code: 1,
-      stderr: "indigo: line 2: the crease doesn't cross the bundle\n",
-    }
-
-    expect run_command("x")
-      == CommandResult { exit_code: 2, stderr: "indigo: \"x\": no such file or folder\n" }
-    expect run_command("--help").stdout.contains("usage")
   })
 }
 
 test "the cloth is saved as a PPM, and --dip replaces the recipe's time" with scenarios {
   with_tool(() => {
-    expect run_command("quarters --size 8").exit_code == 0
-    expect run_command("quarters --size 8 --dip 1m --cloth brief.ppm").exit_code == 0
+    expect run_command("recipe.txt --size 8").exit_code == 0
+    expect run_command("recipe.txt --size 8 --dip 1m --cloth brief.ppm").exit_code == 0
     (long, brief) = (Image.read(saved("cloth.ppm"), 8, 4), Image.read(saved("brief.ppm"), 8, 4))
     expect every at, sample in long.samples { sample < brief.samples[at] }
   })
@@ -99,23 +91,10 @@ fn mark(color: [u8]) -> Text {
   }
 }
 
-test "a bad option exits with 2, and nothing is saved" with scenarios {
-  options = each("--size 0", "--dip=-1m", "--cloth ./quarters", "--steps quarters")
+test "the steps are saved as an SVG" with scenarios {
   with_tool(() => {
-    expect run_command("quarters {options}").exit_code == 2
-    expect read_file("quarters") == quarters
-    expect read_file("cloth.ppm") is none
-  })
-}
-
-test "the steps are saved as an SVG, but never over the cloth" with scenarios {
-  with_tool(() => {
-    expect run_command("quarters --size 8 --dip 2h").exit_code == 0
+    expect run_command("recipe.txt --size 8 --dip 2h").exit_code == 0
     expect saved("steps.svg").starts_with("<svg ") and saved("steps.svg").contains("dip for 2h")
-
-    expect run_command("quarters --size 8 --cloth out --steps ./out")
-      == CommandResult { exit_code: 2, stderr: "indigo: the steps would be saved over the cloth\n" }
-    expect read_file_bytes("out") is none
   })
 }
 
@@ -237,36 +216,6 @@ test "--dip and --after give just what the recipe would if it were written so" w
   })
 }
 
-test "a --dip or an --after that doesn't fit exits with 2, names itself and saves nothing"
-    with scenarios {
-  (options, named) = each(
-    ("--dip 10m,45s", "--dip"),
-    ("--dip 10m,45s --after 2", "--dip"),
-    ("--dip 1m,1m,1m,1m", "--dip"),
-    ("--dip 1m,,1m", "--dip"),
-    ("--dip 1m,1m,1m,", "--dip"),
-    ("--dip 1m,-1m,1m", "--dip"),
-    ("--after 4", "--after"),
-    ("--after 0", "--after"),
-    ("--after -1", "--after"),
-    ("--after last", "--after"),
-  )
-  with_tool(() => {
-    result = run_command("- --size 8 --facets {options}", input: refolded(["5m", "5m", "1m"]))
-    expect result.exit_code == 2 and result.stdout == "" and result.stderr.contains(named)
-    expect read_file_bytes("cloth.ppm") is none and read_file("steps.svg") is none
-  })
-}
-
-test "a mistake is refused even if --after stops before it" with scenarios {
-  recipe =
-    "cloth 200 100\nfold over left\nblock front circle 50,50 20\ndip 10m\nfold under top\ndip 2m\n"
-  with_tool(() => {
-    result = run_command("- --size 8 --facets --after 1", input: recipe)
-    expect result.exit_code == 1 and result.stdout == "" and result.stderr.contains("unclamp")
-  })
-}
-
 const thirds = "cloth 300 100\npleat 3 from left\ndip 4s\n"
 
 test "--bleed softens the step at a crease, and leaves the cloth beyond it bare" with scenarios {
@@ -334,18 +283,6 @@ test "a bleed may be wider than the cloth" with scenarios {
   })
 }
 
-test "a --bleed that isn't from 0 to 20 exits with 2, names itself and saves nothing"
-    with scenarios {
-  bleed = each("20.5", "-1", "nan", "inf", "4mm", "2,5", "")
-  with_tool(() => {
-    result = run_command("- --facets --bleed {bleed}", input: thirds)
-    expect result.exit_code == 2
-      and result.stdout == ""
-      and result.stderr.lines()[0].contains("--bleed")
-    expect read_file_bytes("cloth.ppm") is none and read_file("steps.svg") is none
-  })
-}
-
 test "two teeth in one outline dye the cloth as two rectangles do" with scenarios {
   teeth = "block both polygon 10,10 30,10 30,30 70,30 70,10 90,10 90,30 10,30"
   squares = "block both rectangle 10,10 30,30\nblock both rectangle 70,10 90,30"
@@ -355,40 +292,6 @@ test "two teeth in one outline dye the cloth as two rectangles do" with scenario
     ) else panic("there are two")
     expect joined.row(120)[200] == [20, 39, 85]  // This is between the teeth.
     expect every at, sample in joined.samples { (Int(sample) - Int(apart.samples[at])).abs() <= 1 }
-  })
-}
-
-test "a run that can't save its steps leaves the earlier cloth" with scenarios {
-  with_tool(() => {
-    command = "- --size 20 --facets --cloth quarters --steps missing/steps.svg"
-    expect run_command(command, input: "cloth 100 100\ndip 1m\n") == CommandResult {
-      exit_code: 2,
-      stderr: "indigo: \"missing/steps.svg\": no such file or folder\n",
-    }
-
-    expect read_file("quarters") == quarters
-  })
-}
-
-// A script can't try this where it runs as root.
-test "a run that may not write one picture saves neither" with scenarios {
-  locked = each("locked", "shelf/new")
-  other = each("quarters", "new")
-  options = each("--cloth {locked} --steps {other}", "--cloth {other} --steps {locked}")
-  with_tool(() => {
-    scenarios.write_file("locked", "earlier")
-    scenarios.write_file("shelf/other", "earlier")
-    scenarios.main_host().edit_disk(disk => {
-      with Fs, Disk, FileInfo, FileControl = edit disk {
-        file_details.chmod("locked", 0o444)
-        file_details.chmod("shelf", 0o555)
-      }
-    })
-
-    result = run_command("- --size 8 --facets {options}", input: quarters)
-    expect result.exit_code == 2 and result.stdout == "" and result.stderr.contains(locked)
-    expect read_file("quarters") == quarters and read_file("locked") == "earlier"
-    expect read_file_bytes("new") is none and read_file_bytes("shelf/new") is none
   })
 }
 
@@ -414,5 +317,113 @@ test "triangles fold a strip whose first or last corner is already folded" with 
           4  33.3,66.7   33.3,33.3  up      90  5000
 
       """
+  })
+}
+
+// The rest of these tests are of runs that are refused.
+
+// Expects a run to exit with 2, print nothing on standard output, change no file and leave no new
+// one. Returns its message.
+fn refusal(arguments: Str, input: Str = "") -> Text {
+  before = all_files()
+  result = run_command(arguments, input)
+  expect result.exit_code == 2 and result.stdout == ""
+  expect all_files() == before
+  result.stderr
+}
+
+fn all_files() -> Map<Text, List<u8>> { scenarios.main_host().edit_disk(disk => disk.files) }
+
+test "a mistake in the recipe exits with 1, and a missing file with 2" with scenarios {
+  with_tool(() => {
+    expect run_command("-", input: "cloth 9 9\nfold over 0,0 onto -1,0") == CommandResult {
+      exit_code: 1,
+      stderr: "indigo: line 2: the crease doesn't cross the bundle\n",
+    }
+
+    expect refusal("x") == "indigo: \"x\": no such file or folder\n"
+    expect run_command("--help").stdout.contains("usage")
+  })
+}
+
+test "a mistake is refused even if --after stops before it" with scenarios {
+  recipe =
+    "cloth 200 100\nfold over left\nblock front circle 50,50 20\ndip 10m\nfold under top\ndip 2m\n"
+  with_tool(() => {
+    result = run_command("- --size 8 --facets --after 1", input: recipe)
+    expect result.exit_code == 1 and result.stdout == "" and result.stderr.contains("unclamp")
+  })
+}
+
+test "a bad option exits with 2, and nothing is saved" with scenarios {
+  (options, named) = each(("--size 0", "--size"), ("--dip=-1m", "--dip"))
+  with_tool(() => {
+    expect refusal("recipe.txt {options}").lines()[0].contains(named)
+  })
+}
+
+test "a --dip or an --after that doesn't fit exits with 2, names itself and saves nothing"
+    with scenarios {
+  (options, named) = each(
+    ("--dip 10m,45s", "--dip"),
+    ("--dip 10m,45s --after 2", "--dip"),
+    ("--dip 1m,1m,1m,1m", "--dip"),
+    ("--dip 1m,,1m", "--dip"),
+    ("--dip 1m,1m,1m,", "--dip"),
+    ("--dip 1m,-1m,1m", "--dip"),
+    ("--after 4", "--after"),
+    ("--after 0", "--after"),
+    ("--after -1", "--after"),
+    ("--after last", "--after"),
+  )
+  with_tool(() => {
+    expect refusal("- --size 8 --facets {options}", refolded(["5m", "5m", "1m"])).contains(named)
+  })
+}
+
+test "a --bleed that isn't from 0 to 20 exits with 2, names itself and saves nothing"
+    with scenarios {
+  bleed = each("20.5", "-1", "nan", "inf", "4mm", "2,5", "")
+  with_tool(() => {
+    expect refusal("- --facets --bleed {bleed}", thirds).lines()[0].contains("--bleed")
+  })
+}
+
+test "a picture is never saved over the recipe or the other picture" with scenarios {
+  (options, message) = each(
+    ("--cloth ./recipe.txt", "the cloth would be saved over the recipe"),
+    ("--steps recipe.txt", "the steps would be saved over the recipe"),
+    ("--cloth new --steps ./new", "the steps would be saved over the cloth"),
+  )
+  others = each("--size 8", "--size 100 --facets")
+  with_tool(() => {
+    expect refusal("recipe.txt {others} {options}") == "indigo: {message}\n"
+  })
+}
+
+test "a run that can't save its steps leaves the earlier cloth" with scenarios {
+  command = "- --size 20 --facets --cloth earlier --steps missing/steps.svg"
+  with_tool(() => {
+    expect refusal(command, "cloth 100 100\ndip 1m\n")
+      == "indigo: \"missing/steps.svg\": no such file or folder\n"
+  })
+}
+
+// A script can't try this where it runs as root.
+test "a run that may not write one picture saves neither" with scenarios {
+  locked = each("locked", "shelf/new")
+  other = each("earlier", "new")
+  options = each("--cloth {locked} --steps {other}", "--cloth {other} --steps {locked}")
+  with_tool(() => {
+    scenarios.write_file("locked", "another picture")
+    scenarios.write_file("shelf/other", "another picture")
+    scenarios.main_host().edit_disk(disk => {
+      with Fs, Disk, FileInfo, FileControl = edit disk {
+        file_details.chmod("locked", 0o444)
+        file_details.chmod("shelf", 0o555)
+      }
+    })
+
+    expect refusal("- --size 8 --facets {options}", quarters).contains(locked)
   })
 }

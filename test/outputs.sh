@@ -1,6 +1,6 @@
 #!/bin/sh
-# Gives the built program, $PROGRAM, one file for two jobs, or an output that it can't use. A fake
-# machine can't redirect streams.
+# Checks which outputs the built program, $PROGRAM, accepts and refuses, and that a refused run changes
+# no file. These cases aren't in src/main.tests, since a fake machine can't redirect streams.
 set -eu
 status=0
 

@@ -52,6 +52,57 @@ test "the facets are listed from the front" with scenarios {
   })
 }
 
+test "a hem's facets are listed, from a recipe with comments and a blank line" with scenarios {
+  recipe =
+    "# A wide hem.\ncloth 200 100\n\nfold over 0,0 onto 50%,0  # the crease is at 50\ndip 1h30m\n"
+  stderr = "200 x 100 mm of cloth folds to 150 x 100 mm, in 2 facets.\n"
+  stdout = """
+    layer  on cloth  in bundle  face  turn   area
+        1  25,50     25,50      down     0   5000
+        2  125,50    75,50      up       0  15000
+
+    """
+  with_tool(() => {
+    expect run_command("- --size 100 --facets", input: recipe) == CommandResult { stdout, stderr }
+  })
+}
+
+test "pleats that are folded in half are listed with each facet's face and turn" with scenarios {
+  recipe =
+    "cloth 300 200\npleat 3 from right\nfold under bottom\nblock back ring 50%,50% 10 30\ndip 90s\n"
+  stderr = "300 x 200 mm of cloth folds to 100 x 100 mm, in 6 facets.\n"
+  stdout = """
+    layer  on cloth  in bundle  face  turn   area
+        1  50,50     50,50      up       0  10000
+        2  150,50    50,50      down     0  10000
+        3  250,50    50,50      up       0  10000
+        4  250,150   50,50      down   180  10000
+        5  150,150   50,50      up     180  10000
+        6  50,150    50,50      down   180  10000
+
+    """
+  with_tool(() => {
+    expect run_command("- --size 100 --facets", input: recipe) == CommandResult { stdout, stderr }
+  })
+}
+
+test "equilateral triangles are listed, with the smaller facets at each end" with scenarios {
+  recipe = "cloth 100 200\ntriangles 60 from bottom\ndip 2m\n"
+  with_tool(() => {
+    result = run_command("- --size 100 --facets", input: recipe)
+    expect result.exit_code == 0
+    expect result.stdout == """
+      layer  on cloth    in bundle  face  turn    area
+          1  84.5,8.9    84.5,97.6  up       0   621.8
+          2  38.4,27.8   70.1,61.6  down   240  4944.5
+          3  66.7,84.5   66.7,57.7  up     120  5773.5
+          4  33.3,142.3  66.7,57.7  down     0  5773.5
+          5  66.7,180.8  50,67.4    up     240  2886.8
+
+      """
+  })
+}
+
 test "the cloth is saved as a PPM, and --dip replaces the recipe's time" with scenarios {
   with_tool(() => {
     expect run_command("recipe.txt --size 8").exit_code == 0
@@ -346,12 +397,33 @@ test "a mistake in the recipe exits with 1, and a missing file with 2" with scen
   })
 }
 
+test "a fold after a block, or pleats that are too narrow, are mistakes on their line"
+    with scenarios {
+  (lines, message) = each(
+    ("block both circle 50,50 20\nfold over left", "line 3: the folds come before the blocks"),
+    ("pleat 101 from top", "line 2: these folds would be less than 1 mm apart"),
+  )
+  with_tool(() => {
+    expect run_command("- --size 100 --facets", input: "cloth 200 100\n{lines}\ndip 2m\n")
+      == CommandResult { exit_code: 1, stderr: "indigo: {message}\n" }
+  })
+}
+
 test "a mistake is refused even if --after stops before it" with scenarios {
   recipe =
     "cloth 200 100\nfold over left\nblock front circle 50,50 20\ndip 10m\nfold under top\ndip 2m\n"
   with_tool(() => {
     result = run_command("- --size 8 --facets --after 1", input: recipe)
     expect result.exit_code == 1 and result.stdout == "" and result.stderr.contains("unclamp")
+  })
+}
+
+test "a mistake is reported before an --after that doesn't fit, or a missing folder"
+    with scenarios {
+  command = "- --size 100 --facets --after 3 --steps missing/steps.svg"
+  with_tool(() => {
+    expect run_command(command, input: "cloth 200 100\ndip 2m\nopen\n")
+      == CommandResult { exit_code: 1, stderr: "indigo: a recipe ends with: dip TIME\n" }
   })
 }
 

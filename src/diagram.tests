@@ -2,6 +2,9 @@ import ./dip { Dip }
 import ./model
 import ./samples { Move }
 import ./stack { Fold, Way }
+import ./svg_reader {
+  attributes, drawn_bundle, loops, panel, strokes, tinted_middles, title_widths, titles,
+}
 
 fn svg(plan: Recipe) -> Text {
   var bytes = List<u8>()
@@ -10,16 +13,6 @@ fn svg(plan: Recipe) -> Text {
 }
 
 fn sheet(lines: Str) -> Text { svg(recipe.read("cloth 200 100\n{lines}\ndip 10m")) }
-
-fn title_lines(text: Str) -> List<Str> {
-  text.lines().filter(line => line.starts_with(`<text class="title"`))
-}
-
-fn titles(text: Str) -> List<Text> {
-  title_lines(text)
-    .filter_map(line => line.cut('>').1)
-    .map(title => "{title.trim_suffix("</text>")}")
-}
 
 test "each line of folds has a panel, before those for the blocks and the opened cloth" {
   text = sheet("fold over left # twice\npleat 4 from top\nblock front circle 50%,50% 9")
@@ -94,17 +87,6 @@ test "the sheet is just tall enough for its panels" {
   expect text.ends_with("</g>\n</svg>\n") and text.count("<svg ") == text.count("</svg>")
 }
 
-// Returns about how wide each title is drawn, at 0.6 of its size for each letter.
-fn title_widths(text: Str) -> List<F64> {
-  // A size there would override a title's own.
-  expect text.contains(".title \{ font-weight: bold }")
-  title_lines(text).map(line => {
-    size = line.cut_text(`font-size="`).1?.cut('"').0 else panic("a title has a size")
-    words = line.cut('>').1 else panic("its tag ends")
-    0.6 * numbers(size)[0] * F64(words.trim_suffix("</text>").char_count())
-  })
-}
-
 test "a long line's title stops short of the next panel" {
   widths = title_widths(sheet("fold over 100%,100% across 33.33%,0 66.67%,100%"))
   expect widths.size == 4 and widths.all(width => width < 300.0)
@@ -127,56 +109,6 @@ test "a crease is drawn across the cloth, with an arrow from its flap to where t
   expect text.contains("<path class='arrow under' d='M198,140Q140,169 82,140'/>")
 }
 
-// Returns the part of a sheet that has this in its title.
-fn panel(text: Str, title: Str) -> Text {
-  text.split_text("<g transform").first_where(part => part.contains(title))
-    else panic("no panel has {title}")
-}
-
-// Returns one attribute of each path whose class begins with `class`.
-fn attributes(text: Str, class: Str, name: Str) -> List<Text> {
-  text.lines().filter(line => line.starts_with("<path class='{class}")).map(line => {
-    rest = line.cut_text(" {name}='").1 else panic("a path has no {name}")
-    "{rest.cut('\'').0}"
-  })
-}
-
-fn numbers(text: Str) -> List<F64> {
-  text.replace(",", " ").words().map(word => word.to_float() else panic("{word} isn't a number"))
-}
-
-// Reads a path as a viewer would. For each loop it returns the corners, or the ends and the middle
-// of each arc.
-fn loops(path: Str) -> List<List<Point>> {
-  path.trim_prefix("M").trim_suffix("Z").split_text("ZM").map(outline => {
-    parts = outline.split('A').list()
-    var points = numbers(parts[0]).chunks(2).map(pair => point(pair[0], pair[1]))
-    for arc in parts[1..] {
-      [radius, other_radius, _, large, sweep, x, y] =
-        numbers(arc) else panic("an arc has seven numbers")
-      expect other_radius == radius
-      points.push(
-        arc_middle(points[points.size - 1], point(x, y), radius, large == 1.0, sweep == 1.0)
-      )
-      points.push(point(x, y))
-    }
-
-    points
-  })
-}
-
-fn arc_middle(from: Point, to: Point, radius: F64, is_large: Bool, is_clockwise: Bool) -> Point {
-  half = (to - from).length() / 2.0
-  to_center = max(radius * radius - half * half, 0.0).sqrt()
-  bulge = max(radius, half) + if is_large { to_center } else { -to_center }
-  left = point(to.y - from.y, from.x - to.x) * (0.5 / half)
-  (from + to) * 0.5 + left * if is_clockwise { bulge } else { -bulge }
-}
-
-fn drawn_bundle(drawing: Str) -> Bounds {
-  Bounds.around(attributes(drawing, "facet", "d").flat_map(path => loops(path)[0]))
-}
-
 test "a bolt's pleats and triangles are shown on one end, enlarged" {
   text = svg(recipe.read("cloth 12000 360\npleat 4 from top\ntriangles 60 from left\ndip 2m"))
   (title, note, count) =
@@ -185,11 +117,6 @@ test "a bolt's pleats and triangles are shown on one end, enlarged" {
   expect drawn_bundle(drawing).extent() == point(232, 58)
   expect drawing.contains(">{note}<") and drawing.contains(">only the left end is shown<")
   expect drawing.count("class='crease") == count and text.count(" end is shown") == 2
-}
-
-// Returns the points of each crease or arrow.
-fn strokes(drawing: Str, class: Str) -> List<List<Point>> {
-  attributes(drawing, class, "d").map(path => loops(path.replace("Q", " "))[0])
 }
 
 type Pleats = Int where 2 <= it <= 30
@@ -343,14 +270,6 @@ fn tints(lines: Str) -> List<F64> {
   tinted_middles(sheet(lines))
     .sorted_by(((middle, _)) => (middle.y.round(), middle.x))
     .map(((_, tint)) => tint)
-}
-
-fn tinted_middles(text: Str) -> List<(Point, F64)> {
-  (paths, opacities) = (attributes(text, "opened", "d"), attributes(text, "opened", "fill-opacity"))
-  List.filled_by(
-    paths.size,
-    at => (geometry.middle(loops(paths[at])[0]), numbers(opacities[at])[0]),
-  )
 }
 
 test "the opened cloth is darkest where it lay outside, and palest where it lay in the middle" {

@@ -1,13 +1,12 @@
 // The command: it reads a recipe, saves its pictures, and says what it made.
 import cli
-import file_details
 import io
 import system
 import time
 import ./bleeding { Bleed, Spread }
 import ./diagram
 import ./grid { Grid, Span }
-import ./outputs
+import ./outputs { Clash, Files }
 import ./picture
 import ./recipe { Mistake, Recipe }
 import ./report
@@ -48,31 +47,13 @@ Times is FromText {
 // An option doesn't fit the recipe's dips.
 type Misfit { message: Text }
 
-// An output is the same file as the recipe or another output.
-type Clash { message: Text }
-
-// Fails if one file has two jobs. A device such as /dev/null keeps nothing, so it may have several.
-fn keep_apart(options: Options, cloth_path: Path, steps_path: Path) {
-  jobs = [
-    ("recipe", stat_recipe(options.recipe.path())),
-    ("cloth", io.stat(cloth_path)),
-    ("steps", io.stat(steps_path)),
-    ("facets", if options.facets { io.stat("/dev/stdout") } else { none }),
-  ]
-  for at, (job, stat) in jobs {
-    file = stat else continue
-    if file.kind == :char_device { continue }
-    for (other_job, other) in jobs[..at] {
-      if other is some(taken) and taken.is_same_file(file) {
-        fail Clash { message: "the {job} would be saved over the {other_job}" }
-      }
-    }
+fn files_of(options: Options) -> Files {
+  Files {
+    recipe: options.recipe.path(),
+    cloth: if options.cloth is some(file) { file.path() } else { "cloth.ppm" },
+    steps: if options.steps is some(file) { file.path() } else { "steps.svg" },
+    prints_facets: options.facets,
   }
-}
-
-fn stat_recipe(path: Path?) -> io.Stat? {
-  if path is some(named) { return io.stat(named) }
-  if Stdin.stat_file() is :ok(redirected) { redirected } else { none }
 }
 
 fn read_recipe(path: Path?) -> Recipe {
@@ -99,36 +80,21 @@ fn adjust(edit plan: Recipe, options: Options) {
   }
 }
 
-fn save_cloth(path: Path, ppm: [u8]) { io.save_or_print(path, add => add(ppm)) }
-
 fn run(options: Options) {
-  // What's saved is the file that picture.stet proves its rules of.
-  claim before save_cloth(_, saved) { last picture.ppm returned made and made == saved }
-  claim if succeeds { save_cloth returned _ }
+  // What's saved is the file that picture/promises.stet is about.
+  claim before Files.save_cloth(_, saved) { last picture.ppm returned made and made == saved }
+  claim if succeeds { Files.save_cloth returned _ }
 
-  cloth_path: Path = if options.cloth is some(file) { file.path() } else { "cloth.ppm" }
-  steps_path: Path = if options.steps is some(file) { file.path() } else { "steps.svg" }
-  keep_apart(options, cloth_path, steps_path)
-
-  var plan = read_recipe(options.recipe.path())
+  files = files_of(options)
+  files.keep_apart()
+  var plan = read_recipe(files.recipe)
   adjust(edit plan, options)
-  outputs.check(cloth_path)
-  outputs.check(steps_path)
-  if options.facets { outputs.check_stdout() }
+  files.check_writable()
 
   dips = plan.dips()
   pixels = Grid.new(plan.cloth, options.size)
-  ppm = picture.ppm(dips, pixels, Spread.new(options.bleed, pixels))
-
-  // Two new files can only be compared once one of them exists, since a disk may ignore case.
-  is_new = io.stat(cloth_path) is none
-  save_cloth(cloth_path, ppm)
-  keep_apart(options, cloth_path, steps_path) catch Clash(clash) {
-    if is_new { io.remove(file_details.resolve_link(cloth_path)) }
-    fail clash
-  }
-
-  io.save_or_print(steps_path, add => diagram.write(plan, add))
+  files.save_cloth(picture.ppm(dips, pixels, Spread.new(options.bleed, pixels)))
+  io.save_or_print(files.steps, add => diagram.write(plan, add))
 
   // The summary stays off standard output, where a picture may have gone.
   io.print_error(report.summary(dips))

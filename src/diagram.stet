@@ -3,6 +3,7 @@ import markup
 import time
 import ./clamp { Clamp, Shape }
 import ./creases { Side }
+import ./crop { Crop }
 import ./exposure { Bundle }
 import ./geometry { Bounds, Line, Point, point }
 import ./measures { size_text }
@@ -31,12 +32,10 @@ pub fn write<E>(plan: Recipe, add: fn([u8]) fails E) {
     }
   }
 
-  add(closing)
+  add("</svg>\n")
 }
 
-const closing: Str = "</svg>\n"
-
-// Returns all that comes before the panels.
+// Returns all that comes before the panels. It leaves the `svg` element for `write` to close.
 fn opening(plan: Recipe) -> Text {
   panels = List.filled_by(plan.steps.size, at => panel_count(plan.steps, at)).sum()
   width = panels_across * panel_width + 20
@@ -48,10 +47,9 @@ fn opening(plan: Recipe) -> Text {
     <text class="heading" x="20" y="36">Folding {size_text(plan.cloth)} of cloth</text>
     <path class="crease over" d="M560,31h44"/><text class="note" x="612" y="35">fold over</text>
     <path class="crease under" d="M700,31h44"/><text class="note" x="752" y="35">fold under</text>
-    </svg>
 
     """
-  sheet.xml().trim_suffix(closing)
+  sheet.xml()
 }
 
 fn panel_count(steps: [Step], at: Size) -> Size {
@@ -124,65 +122,38 @@ fn describe(stack: Stack) -> Text {
 
 // Shows a step's creases, and which way its first flap goes.
 fn folding_panel(title: Str, folds: [Fold], from: Side?, stack: Stack) -> Panel {
-  drawing = if from is some(named) and End.of(stack.bounds(), named) is some(end) {
-    end_drawing(folds, stack, end)
-  } else {
-    whole_drawing(folds, stack)
-  }
-
-  Panel { title, note: describe(stack), drawing }
-}
-
-fn whole_drawing(folds: [Fold], stack: Stack) -> Html {
-  (first, outlines) = (folds[0], stack.layers.map(facet => facet.outline))
-  flap = parts_ahead(first.crease, outlines)
-  grip = geometry.middle(flap.flat_map(part => part))
-  landing = first.crease.mirror(grip)
-  view = View.new(Bounds.around(stack.bounds().corners() + [landing]))
-
-  facets: List<Html> = stack.layers.map(facet => view.facet(facet))
-  lines: List<Html> = folds.map(fold => view.crease(fold, outlines))
-  "{facets}{view.flap(flap)}{lines}{view.arrow(grip, landing, first.way)}"
-}
-
-fn parts_ahead(line: Line, outlines: [List<Point>]) -> List<List<Point>> {
-  outlines.filter(outline => line.has_ahead(outline)).map(outline => line.clip(outline))
-}
-
-// The last four widths of a long strip, which lie ahead of `cut`.
-data End { side: Side, cut: Line }
-
-// Returns the end to show for folds from one side, or none if the whole bundle can be read.
-fn End.of(bundle: Bounds, named: Side) -> End? {
-  extent = bundle.extent()
-  (length, width) = (max(extent.x, extent.y), min(extent.x, extent.y))
-  if length <= 10.0 * width + geometry.tolerance { return none }
-
-  ends = if extent.x > extent.y { [Side.left, :right] } else { [Side.top, :bottom] }
-  side = if ends.has(named) { named } else { ends[0] }
-  End { side, cut: creases.along_side(bundle, side, 4.0 * width / length) }
-}
-
-fn end_drawing(folds: [Fold], stack: Stack, end: End) -> Html {
-  (first, window) = (folds[0], end.cut.clip(stack.bounds().corners()))
-  layers = stack.layers.filter(facet => end.cut.has_ahead(facet.outline))
-  outlines = layers.map(facet => end.cut.clip(facet.outline))
+  (first, bundle) = (folds[0], stack.bounds())
+  crop = Crop.of(bundle, from)
+  window = crop.clip(bundle.corners())
+  outlines = stack.layers.filter_map(facet => crop.shown_part(facet.outline))
   flap = parts_ahead(first.crease, outlines)
 
   // A tapered end may have none of the flap, and a wide pleat may land beyond the cut.
   grip = geometry.middle(
     if flap.is_empty() { first.crease.clip(window) } else { flap.flat_map(part => part) }
   )
-  target = first.crease.mirror(grip)
-  landing = target - end.cut.normal * min(end.cut.offset(target), 0.0)
+  landing = crop.nearest_to(first.crease.mirror(grip))
   view = View.new(Bounds.around(window + [landing]))
 
-  facets: List<Html> = List.filled_by(layers.size, at => view.facet_part(layers[at], outlines[at]))
+  facets: List<Html> =
+    stack.layers.filter_map(facet => view.facet_part(facet, try crop.shown_part(facet.outline)))
   lines: List<Html> = folds
-    .filter(fold => fold.crease.opposite().has_ahead(window))
+    .filter(fold => crop.shows_crease(fold.crease, window))
     .map(fold => view.crease(fold, outlines))
-  caption = sketch.caption("only the {end.side.name} end is shown")
-  "{facets}{view.flap(flap)}{lines}{view.arrow(grip, landing, first.way)}{caption}"
+  arrow = view.arrow(grip, landing, first.way)
+  drawing: Html = "{facets}{view.flap(flap)}{lines}{arrow}{caption_of(crop)}"
+  Panel { title, note: describe(stack), drawing }
+}
+
+fn parts_ahead(line: Line, outlines: [List<Point>]) -> List<List<Point>> {
+  outlines.filter(outline => line.has_ahead(outline)).map(outline => line.clip(outline))
+}
+
+fn caption_of(crop: Crop) -> Html {
+  match crop {
+    :whole => ""
+    :end(side, _) => sketch.caption("only the {side.name} end is shown")
+  }
 }
 
 fn blocks_panel(title: Str, stack: Stack, layers: [Facet], shapes: [Shape]) -> Panel {

@@ -1,10 +1,10 @@
 // The folding steps, as an SVG sheet of panels.
 import markup
 import time
-import ./clamp { Clamp, Shape }
+import ./clamp { Shape }
 import ./creases { Side }
 import ./crop { Crop }
-import ./exposure { Bundle }
+import ./exposure { Depth }
 import ./geometry { Bounds, Line, Point, point }
 import ./measures { size_text }
 import ./recipe { Recipe, Step }
@@ -171,15 +171,23 @@ fn bundle_panel(title: Str, stack: Stack, layers: [Facet], shapes: [Shape]) -> P
 // flaps may lie side by side.
 fn opened_panel(title: Str, stack: Stack) -> Panel {
   view = View.new(Bounds { low: point(0, 0), high: stack.cloth })
-  layers = stack.layers[..]
-  bundle = Bundle.new(stack, Clamp {})
-  thickness = min(layers.size, 2 * exposure.deepest + 1)
-  facets: List<Html> = List.filled_by(layers.size, layer => {
-    depth = bundle.depth_beside(layer, geometry.middle(layers[layer].outline))
-    view.opened_facet(layers[layer], 0.9 - 1.7 * F64(depth) / F64(thickness))
+  depths = exposure.depths_for_tints(stack)
+  facets: List<Html> = List.filled_by(depths.size, layer => {
+    view.opened_facet(stack.layers[layer], tint_at(depths[layer], stack.layers.size))
   })
 
   Panel { title, note: "paler facets lay nearer the stack's middle", drawing: "{facets}" }
+}
+
+// A facet on a face has `face_tint`, and the tint falls evenly from there, at a rate of
+// `fade_through_stack` for all the layers. No facet is as much as halfway in, so the palest
+// keeps more than 0.05.
+const face_tint = 0.9
+const fade_through_stack = 1.7
+
+fn tint_at(depth: Depth, layer_count: Size) -> F64 {
+  counted_layers = min(layer_count, 2 * exposure.deepest + 1)  // Depths stop at `deepest`.
+  face_tint - fade_through_stack * F64(depth) / F64(counted_layers)
 }
 
 fn dip_title(number: Int, count: Int, dip_time: DipTime) -> Text {

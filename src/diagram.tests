@@ -1,3 +1,4 @@
+import ./clamp { Clamp }
 import ./dip { Dip }
 import ./model
 import ./samples { Move }

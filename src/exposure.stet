@@ -81,10 +81,13 @@ fn edges_of(facet: Facet) -> List<Edge> {
   })
 }
 
-// Whether a layer has cloth at a place. Its rim counts, so that flush layers shield each other.
-fn Bundle.has_cloth(self, layer: Int, place: Point) -> Bool {
-  @edges[layer].all(edge => edge.line.offset(place) <= 2.0 * tolerance)
+// Whether a layer with these edges has cloth at a place. Its rim counts, so that flush layers
+// shield each other.
+fn is_within_rim(edges: [Edge], place: Point) -> Bool {
+  edges.all(edge => edge.line.offset(place) <= 2.0 * tolerance)
 }
+
+fn Bundle.has_cloth(self, layer: Int, place: Point) -> Bool { is_within_rim(@edges[layer], place) }
 
 // Returns the layer that touches `layer` at a place, on the side toward `face`.
 pub fn Bundle.touching(self, layer: Size, face: Face, place: Point) -> Size? {
@@ -129,41 +132,46 @@ pub fn Bundle.is_open(self, layer: Size, place: Point) -> Bool {
   @is_open_from(layer, :front, place) or @is_open_from(layer, :back, place)
 }
 
+// Returns the depth that the dye goes by.
 pub fn Bundle.depth(self, layer: Size, place: Point) -> Depth {
   claim if @is_open(layer, place) returns true { result == 0 }
 
-  var front = layer, back = layer
-  for depth in 0..deepest {
-    front = @touching(front, :front, place) else return depth
-    back = @touching(back, :back, place) else return depth
-  }
-
-  deepest
+  depth_among(@edges, layer, edges => is_within_rim(edges, place))
 }
 
-// Returns the depth right beside a place, on the side where that's greatest. It leaves out rims,
-// where `depth` would count flaps that only meet as if one lay on the other.
-pub fn Bundle.depth_beside(self, layer: Size, place: Point) -> Depth {
+// Returns the depth at the middle of each layer. This is only for the SVG's tints, and no dye
+// depends on it. Flaps often meet just there, and `Bundle.depth` would count both their rims as if
+// one lay on the other. So this leaves out rims, and takes the greatest depth right beside the
+// middle.
+pub fn depths_for_tints(stack: Stack) -> List<Depth> {
+  layers = stack.layers.map(facet => edges_of(facet))
+  List.filled_by(layers.size, layer => {
+    depth_beside(layers, layer, geometry.middle(stack.layers[layer].outline))
+  })
+}
+
+fn depth_beside(layers: [List<Edge>], layer: Size, place: Point) -> Depth {
   var greatest = 0
   for degrees in [57.3, 147.3, 237.3, 327.3] {  // No usual crease runs at these angles.
     angle = degrees.to_radians()
     beside = place + geometry.point(angle.cos(), angle.sin()) * clear_of_rim
-    (behind, in_front) = (@edges[..layer], @edges[layer + 1..])
-    greatest = max(greatest, min(thickness(behind, beside), thickness(in_front, beside)))
+    depth = depth_among(layers, layer, edges => edges.all(edge => edge.line.offset(beside) < 0.0))
+    greatest = max(greatest, depth)
   }
 
   greatest
 }
 
-// Counts the layers that have a place inside their rims.
-fn thickness(layers: [List<Edge>], place: Point) -> Depth {
-  var count = 0
-  for edges in layers {
-    if count == deepest { break }
-    if edges.all(edge => edge.line.offset(place) < 0.0) { count += 1 }
+// Counts the layers that are in the way, toward both faces by turns, until one side has no more.
+fn depth_among(layers: [List<Edge>], layer: Size, is_in_way: fn(List<Edge>) -> Bool) -> Depth {
+  var front = layer, back = layer
+  for depth in 0..deepest {
+    skipped = layers[front + 1..].find_where(is_in_way) else return depth
+    front += skipped + 1
+    back = layers[..back].find_last_where(is_in_way) else return depth
   }
 
-  count
+  deepest
 }
 
 // A spot of the cloth where dye gets in through an edge.

@@ -64,11 +64,26 @@ pub fn Clamp.gap(self, face: Face, place: Point) -> F64 {
 }
 
 // A block covers its own rim, so that one that's cut to fit the bundle leaves nothing out.
-pub fn is_covered(gap: F64) -> Bool { gap <= 2.0 * geometry.tolerance }
+fn is_covered(gap: F64) -> Bool { gap <= 2.0 * geometry.tolerance }
 
 pub fn Clamp.covers(self, face: Face, place: Point) -> Bool { is_covered(@gap(face, place)) }
 
-// Whether the cloth at a place is fully clamped.
-pub fn Clamp.pinches(self, place: Point) -> Bool {
-  @covers(:front, place) and @covers(:back, place)
+// Cloth is pinched, or fully clamped, where a block covers it on each face. A gap is slow to
+// measure from a polygon of many corners, so this asks for the back's only if it has to.
+fn is_pinched(gap_on: fn(Face) -> F64) -> Bool {
+  is_covered(gap_on(:front)) and is_covered(gap_on(:back))
+}
+
+pub fn Clamp.pinches(self, place: Point) -> Bool { is_pinched(face => @gap(face, place)) }
+
+// How the blocks bear on the cloth at a place. `gap` is how far it is from having one on each face.
+pub data Squeeze { is_pinched: Bool, gap: F64 }
+
+// This measures each face's gap just once, for both answers.
+pub fn Clamp.squeeze(self, place: Point) -> Squeeze {
+  (front, back) = (@gap(:front, place), @gap(:back, place))
+  Squeeze {
+    is_pinched: is_pinched(face => if face == :front { front } else { back }),
+    gap: max(front, back),
+  }
 }

@@ -2,7 +2,7 @@
 part proofs/soaking
 
 import parallel
-import ./clamp { Face, is_covered }
+import ./clamp { Face }
 import ./creep { Arrival, Site }
 import ./exposure { Bundle, Depth }
 import ./geometry { Point }
@@ -158,16 +158,16 @@ fn survey(bundle: Bundle, grid: Grid, spot: Point) -> Survey {
   Position { layer, place } = locate(bundle, spot)
   tight = tightness(bundle.depth(layer, place))
   drag = drag_at(spot, tight)
-  (front_gap, back_gap) = (bundle.clamp.gap(:front, place), bundle.clamp.gap(:back, place))
+  squeeze = bundle.clamp.squeeze(place)
   site = Site {
-    is_pinched: is_covered(front_gap) and is_covered(back_gap),
+    is_pinched: squeeze.is_pinched,
     across: step_length(grid.pitch().x, drag.x),
     down: step_length(grid.pitch().y, drag.y),
     in_front: touching_pixel(bundle, grid, layer, :front, place),
     behind: touching_pixel(bundle, grid, layer, :back, place),
   }
 
-  uptake = uptake_at(spot, max(front_gap, back_gap), margin_of(tight, drag))
+  uptake = uptake_at(spot, squeeze.gap, margin_of(tight, drag))
   Survey { site, is_open: bundle.is_open(layer, place), uptake }
 }
 

@@ -29,7 +29,8 @@ pub proof fn dye_comes_from_the_vat(dips: [Dip], grid: Grid, spread: Spread, at:
   }
 }
 
-// In any dip, such a pixel is dyed within a second, and deep blue in ten minutes.
+// In any dip, a pixel whose whole square is on an open face, and clear of any pinch, is dyed within
+// a second, and deep blue in ten minutes.
 pub proof fn open_face_takes_dye(dips: [Dip], index: Size, grid: Grid, spread: Spread, at: Size) {
   require at < 3 * grid.count(), index < dips.size
   require is_open_square(dips[index], grid, spread, at / 3)

@@ -39,8 +39,6 @@
   outline that comes back within 0.001 mm of itself covers nothing, and nor does a rectangle that thin.
 
 ### The dye
-- Cloth is fully clamped if it has a block in front of it and a block behind it. A block on one side
-  only seals that face, and dye still comes in from the other.
 - Cloth has no thickness when it's folded, and both sides of a layer take the same color.
 - An edge is buried, and so closed, between layers or blocks that reach more than 0.25 mm past it.
   Flaps that meet edge to edge don't close each other.

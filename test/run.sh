@@ -17,6 +17,12 @@ for recipe in "$examples"/*.txt; do
   tail -n 1 steps.svg | grep -qx '</svg>'
 done
 
+# The first cloth in README.md.
+"$PROGRAM" "$examples/windows.txt" 2> summary
+echo '600 x 600 mm of cloth folds to 120 x 120 mm, in 25 facets.' | diff - summary
+expect_ppm cloth.ppm 1200 1200
+test "$(grep -c 'class="title"' steps.svg)" -eq 5
+
 # A recipe always makes the same picture, and nothing else gets into a pipe with it.
 "$PROGRAM" "$examples/snowflake.txt" 2> summary
 echo '693 x 600 mm of cloth folds to 115.5 x 100 mm, in 78 facets.' | diff - summary

@@ -126,6 +126,7 @@ pub fn patches(bundle: Bundle, grid: Grid) -> List<Patch> {
   sites = surveys.map(found => found.site)
   var sources = edge_sources(bundle, grid)
   for pixel, found in surveys {
+    // Only open faces join the edges as sources, and every one of them does.
     invariant every source in sources { is_from_vat(bundle, grid, source) }
     invariant every done in 0..pixel {
       if surveys[done].is_open {

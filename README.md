@@ -48,7 +48,7 @@ Some promises are *proved*, which means that the compiler has checked them for a
 times. Others are *only tested*, on chosen and random examples. All of them are about the preview, and
 none has been measured in a real vat.
 
-These are proved:
+These are proved, for pictures of any one size and bleed:
 
 - However you fold, every point of your cloth is in exactly one facet.
 - A fold reverses the order of the layers that it moves, and leaves the others in their order.
@@ -56,7 +56,8 @@ These are proved:
   stays bare linen.
 - Dye gets in only at the bundle's open faces and open edges. An open face that's well clear of the
   blocks and of covered cloth comes out deep blue in ten minutes.
-- Folding a spot inside the bundle never makes it darker than it would be on such a face.
+- Folding a spot inside the bundle never makes it darker than it would be on such a face, in the same
+  time.
 - Dipping for longer, or dipping once more, never makes a spot paler.
 - The same dips give the same cloth in any order.
 
